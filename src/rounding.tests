@@ -1,0 +1,26 @@
+expect round(Ratio(6643, 10_000), 3) == Rounding { numerator: 2, excess: -71 }
+expect round(Ratio(3, 8), 4).numerator == 2
+expect round(Ratio(-3, 8), 4).numerator == -2
+
+test "a partial value is never rounded to none or to all" {
+  sign = each(1, -1)
+  expect round_honestly(Ratio(sign, 1000), 10).numerator == sign
+  expect round_honestly(Ratio(sign * 999, 1000), 10).numerator == sign * 9
+  expect round_honestly(Ratio(sign * 1001, 1000), 10).numerator == sign * 10
+  expect not fits(Ratio(sign, 1000), :absolute(Ratio(5, 1)), 1)
+}
+
+test "a fraction at the very edge of the tolerance fits" {
+  expect fits(Ratio(49, 100), :absolute(Ratio(1, 100)), 2)
+  expect not fits(Ratio(49, 100), :absolute(Ratio(1, 101)), 2)
+  expect fits(Ratio(49, 100), :relative(Ratio(1, 49)), 2)
+  expect not fits(Ratio(49, 100), :relative(Ratio(1, 50)), 2)
+  expect fits(Ratio(50, 100), :exact, 2) and not fits(Ratio(49, 100), :exact, 2)
+}
+
+test "the largest numbers don't overflow" {
+  most = Int.max_value()
+  expect round(Ratio(Int.min_value(), 1), most).numerator == i128(Int.min_value()) * most
+  expect fits(Ratio(Int.min_value(), most), :relative(Ratio(most, most)), most - 1)
+  expect not fits(Ratio(most - 1, most), :exact, most - 1)
+}
