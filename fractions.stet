@@ -4,6 +4,7 @@ pub module
 
 must only panic explicitly
 
+import ./src/approximation
 import ./src/ratio
 
 pub type Ratio = ratio.Ratio
@@ -11,3 +12,6 @@ pub type RatioError = ratio.RatioError
 pub type Denominator = ratio.Denominator
 pub type Margin = ratio.Margin
 pub type Tolerance = ratio.Tolerance
+pub type Approximation = approximation.Approximation
+pub type Hedge = approximation.Hedge
+pub type Mixed = approximation.Mixed

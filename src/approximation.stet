@@ -1,0 +1,84 @@
+// A value, the number that's shown for it, and the hedge that goes between them.
+
+import ./meaning
+import ./ratio { Denominator, Ratio }
+import ./rounding { Rounding, round_honestly }
+
+// Where the true value lies from the number that's shown, on the number line.
+pub type Hedge = exact | just_under | just_over | well_under | well_over
+
+// The number that's shown is `numerator / denominator`, which includes the whole part and isn't
+// reduced. A decimal's denominator is a power of ten.
+pub type Approximation {
+  pub readonly value: Ratio,
+  pub readonly numerator: i128,
+  pub readonly denominator: Denominator,
+  pub readonly hedge: Hedge,
+  pub readonly is_decimal: Bool,
+} where -(1 << 126) <= numerator <= 1 << 126
+  // It's hedged just when it's inexact, and in the right direction.
+  claim match @hedge {
+    :exact => meaning.excess(@value, @numerator, @denominator) == 0
+    :just_under | :well_under => meaning.excess(@value, @numerator, @denominator) < 0
+    :just_over | :well_over => meaning.excess(@value, @numerator, @denominator) > 0
+  }
+
+  // A small chance isn't shown as none, nor a large one as all.
+  claim if 0 < @value.numerator < @value.denominator { 0 < @numerator < @denominator }
+
+  // Nothing but 0 is shown as 0, and the sign is never wrong.
+  claim (@numerator > 0) == (@value.numerator > 0) and (@numerator < 0) == (@value.numerator < 0)
+
+  claim meaning.is_closest(@value, @numerator, @denominator)
+
+Approximation is Equal
+
+pub fn over(value: Ratio, denominator: Denominator, is_decimal: Bool) -> Approximation {
+  require denominator > 1 or not value.is_partial()
+  claim result.value == value and result.denominator == denominator
+  claim result.is_decimal == is_decimal
+  claim meaning.is_honest(value, result.numerator, denominator)
+
+  rounded = round_honestly(value, denominator)
+  hedge = hedge_for(value, rounded, denominator)
+  Approximation { value, numerator: rounded.numerator, denominator, hedge, is_decimal }
+}
+
+fn hedge_for(value: Ratio, rounded: Rounding, denominator: Denominator) -> Hedge {
+  proved require rounded.excess == meaning.excess(value, rounded.numerator, denominator)
+
+  if rounded.excess == 0 { return :exact }
+  if is_near(value, rounded, denominator) {
+    if rounded.excess < 0 { :just_under } else { :just_over }
+  } else {
+    if rounded.excess < 0 { :well_under } else { :well_over }
+  }
+}
+
+// A loose tolerance can show 1 in 10,000 as 1 in 20, and "nearly" would then be a lie. So a miss is
+// only near if it's at most a fifth of the way from what's shown to none, or to all.
+fn is_near(value: Ratio, rounded: Rounding, denominator: Denominator) -> Bool {
+  proved require rounded.excess == meaning.excess(value, rounded.numerator, denominator)
+
+  size = rounded.numerator.abs()
+  room = if value.is_partial() { min(size, denominator - size) } else { size }
+  5 * rounded.excess.abs() <= room * value.denominator
+}
+
+// A number as a sign, a whole part and a proper fraction.
+pub data Mixed { is_negative: Bool, whole: i128, numerator: Int, denominator: Denominator }
+  where whole >= 0 and 0 <= numerator < denominator
+
+// Returns the number that's shown, with its whole part split off.
+pub fn Approximation.split(self) -> Mixed {
+  claim result.denominator == @denominator and result.is_negative == (@numerator < 0)
+  claim result.whole * @denominator + result.numerator == meaning.size_of(@numerator)
+
+  size = @numerator.abs()
+  Mixed {
+    is_negative: @numerator < 0,
+    whole: size / @denominator,
+    numerator: Int(size % @denominator),
+    denominator: @denominator,
+  }
+}
