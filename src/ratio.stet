@@ -42,6 +42,13 @@ pub type Margin = Ratio where it.numerator >= 0
 // value. A result that's exactly that far away is within the tolerance.
 pub type Tolerance = exact | absolute(Margin) | relative(Margin)
 
+pub fn Tolerance.is_zero(self) -> Bool {
+  match self {
+    :exact => true
+    :absolute(margin) | :relative(margin) => margin.numerator == 0
+  }
+}
+
 // A tolerance as a distance from one value, which is `size / (parts * value.denominator)`.
 pub data Allowance { size: i128, parts: Denominator } where 0 <= size < 1 << 126
 

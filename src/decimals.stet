@@ -1,0 +1,39 @@
+// Chooses how many places a decimal has, when no allowed denominator will do.
+
+import ./meaning
+import ./ratio { Denominator, Ratio, Tolerance }
+import ./rounding { fits, is_misleading, round }
+
+// This is the largest power of ten that a denominator can be.
+pub const finest = 1_000_000_000_000_000_000
+
+const powers_of_ten: List<Denominator> = List.filled_by(19, places => Denominator(10.pow(places)))
+
+// No decimal is exactly 1/3, and 18 threes would help nobody, so it gets about three digits.
+const in_place_of_exact: Tolerance = :relative(Ratio { numerator: 1, denominator: 1000 })
+
+// Returns the power of ten that the value is to be written over.
+pub fn denominator_for(value: Ratio, tolerance: Tolerance) -> Denominator {
+  claim result > 1 or not value.is_partial()
+  claim if meaning.suits(value, tolerance, finest) { meaning.suits(value, tolerance, result) }
+
+  if shortest(value, tolerance) is some(found) { return found }
+  if tolerance.is_zero() and shortest(value, in_place_of_exact) is some(found) { return found }
+  finest
+}
+
+fn shortest(value: Ratio, tolerance: Tolerance) -> Denominator? {
+  claim if reads_well(value, tolerance, finest) { result is not none }
+
+  prove powers_of_ten[18] == finest
+  powers_of_ten.first_where(denominator => reads_well(value, tolerance, denominator))
+}
+
+// People take a decimal to be rounded in the usual way. So 0.0001 gets more places, and isn't
+// pushed up to 0.01, even if that's within the tolerance.
+fn reads_well(value: Ratio, tolerance: Tolerance, denominator: Denominator) -> Bool {
+  claim if tolerance.is_zero() and meaning.suits(value, tolerance, denominator) { result }
+
+  not is_misleading(value, round(value, denominator).numerator, denominator)
+    and fits(value, tolerance, denominator)
+}
