@@ -25,3 +25,23 @@ test "none and all are passed over, though they're within the tolerance" {
   expect parts(approximate(Ratio(999, 1000), one_percent, denominators)) == (999, 1000, :exact)
   expect parts(approximate(Ratio(1001, 1000), one_percent, denominators)) == (1, 1, :just_over)
 }
+
+test "a largest denominator allows all that are no larger" {
+  pi = Ratio(3_141_592_653_589_793, 1_000_000_000_000_000)
+  millionth: Tolerance = :absolute(Ratio(1, 1_000_000))
+  expect parts(approximate(pi, one_percent, :up_to(7))) == (22, 7, :just_under)
+  expect parts(approximate(pi, one_percent, :up_to(6))) == (314, 100, :just_over)
+  expect parts(approximate(pi, millionth, :up_to(1000))) == (355, 113, :just_under)
+}
+
+test "the smallest denominator needn't be a convergent's" {
+  // The convergents of 0.13 are 1/7, 1/8, 3/23 and 13/100.
+  tolerance: Tolerance = :absolute(Ratio(4, 1000))
+  expect parts(approximate(Ratio(13, 100), tolerance, :up_to(100))) == (2, 15, :just_under)
+}
+
+test "the largest denominator of all takes no time to reach" {
+  most = Int.max_value()
+  expect parts(approximate(Ratio(most - 1, most), :exact, :up_to(most))) == (most - 1, most, :exact)
+  expect approximate(Ratio(Int.min_value(), most), :exact, :up_to(most)).denominator == most
+}

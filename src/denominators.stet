@@ -1,15 +1,19 @@
 // Finds the smallest denominator that the caller allows, and that's close enough.
 
+part proofs/denominators
+
 import ./meaning
-import ./ratio { Denominator, Ratio, Tolerance }
+import ./ratio { Allowance, Denominator, Ratio, Tolerance, allowance }
 import ./rounding { fits }
+import ./search { Interval, simplest_in }
 
 // The denominators that a result may have. A list can be in any order.
-pub type Denominators = one_of(List<Denominator>)
+pub type Denominators = one_of(List<Denominator>) | up_to(Denominator)
 
 pub spec fn allows(denominators: Denominators, denominator: Int) -> Bool {
   match denominators {
     :one_of(listed) => any each in listed { each == denominator }
+    :up_to(largest) => 1 <= denominator <= largest
   }
 }
 
@@ -26,5 +30,56 @@ pub fn smallest(value: Ratio, tolerance: Tolerance, denominators: Denominators) 
 
   match denominators {
     :one_of(listed) => listed.filter(denominator => fits(value, tolerance, denominator)).min()
+    :up_to(largest) => {
+      found = smallest_of_all(value, tolerance)
+      if found <= largest { found } else { none }
+    }
   }
+}
+
+// There's always one, since the value's own denominator will do.
+fn smallest_of_all(value: Ratio, tolerance: Tolerance) -> Denominator {
+  claim meaning.suits(value, tolerance, result)
+  claim every other: Denominator {
+    if meaning.suits(value, tolerance, other) { result <= other }
+  }
+
+  if fits(value, tolerance, 1) { return 1 }
+
+  // No whole number will do, so the answer lies between the two that are next to the value.
+  interval = fractional_parts(value, tolerance)
+  found = simplest_in(interval)
+
+  spec whole = whole_below(value)
+  prove found.bottom <= value.denominator by {
+    interval_is_what_is_acceptable(value, tolerance, interval, value.numerator, value.denominator)
+  }
+
+  spec top = whole * found.bottom + found.top
+  prove -(1 << 126) <= whole * found.bottom <= 1 << 126
+  prove meaning.is_acceptable(value, tolerance, top, found.bottom) by {
+    interval_is_what_is_acceptable(value, tolerance, interval, top, found.bottom)
+  }
+
+  prove every other: Denominator {
+    every other_top: i128 {
+      if meaning.is_acceptable(value, tolerance, other_top, other) { found.bottom <= other }
+    }
+  } by {
+    interval_is_what_is_acceptable(value, tolerance, interval, other_top, other)
+  }
+
+  Denominator(found.bottom)
+}
+
+// Returns the numbers that are within the tolerance, less the whole number below the value.
+fn fractional_parts(value: Ratio, tolerance: Tolerance) -> Interval {
+  proved require not meaning.suits(value, tolerance, 1)
+  claim is_window(result, value, allowance(value, tolerance))
+
+  prove not meaning.is_acceptable(value, tolerance, whole_below(value), 1)
+  allowed = allowance(value, tolerance)
+  scale = i128(value.denominator) * allowed.parts
+  middle = i128(value.numerator.floor_mod(value.denominator)) * allowed.parts
+  Interval { low: max(middle - allowed.size, 0), high: min(middle + allowed.size, scale), scale }
 }
