@@ -9,6 +9,7 @@ import ./src/decimals
 import ./src/denominators as choosing
 import ./src/meaning
 import ./src/ratio
+import ./src/wording
 
 pub type Ratio = ratio.Ratio
 pub type RatioError = ratio.RatioError
@@ -19,6 +20,8 @@ pub type Denominators = choosing.Denominators
 pub type Approximation = approximation.Approximation
 pub type Hedge = approximation.Hedge
 pub type Mixed = approximation.Mixed
+pub type Style = wording.Style
+pub type Hedging = wording.Hedging
 
 // Returns the value over the smallest allowed denominator that's within the tolerance, or as a
 // decimal if there's none. A value between 0 and 1 is never shown as either.

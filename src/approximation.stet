@@ -3,6 +3,7 @@
 import ./meaning
 import ./ratio { Denominator, Ratio }
 import ./rounding { Rounding, round_honestly }
+import ./wording { Hedging, Style }
 
 // Where the true value lies from the number that's shown, on the number line.
 pub type Hedge = exact | just_under | just_over | well_under | well_over
@@ -32,6 +33,15 @@ pub type Approximation {
   claim meaning.is_closest(@value, @numerator, @denominator)
 
 Approximation is Equal
+
+// Returns the hedge and the number, as in "just over 2 3/4". A decimal is the same in every style.
+pub fn Approximation.write(self, style: Style, hedging: Hedging = :directed) -> Text {
+  wording.write(self, style, hedging)
+}
+
+Approximation is Shown {
+  fn text(self) -> Text { @write(:mixed) }
+}
 
 pub fn over(value: Ratio, denominator: Denominator, is_decimal: Bool) -> Approximation {
   require denominator > 1 or not value.is_partial()

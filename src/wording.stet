@@ -1,0 +1,41 @@
+// Puts a hedge and a number together.
+
+import ./approximation { Approximation, Hedge }
+import ./digits
+
+pub type Style =
+  | mixed       // 2 3/4
+  | characters  // 2¾
+
+// How a near miss is worded. A far one always says its direction.
+pub type Hedging =
+  | directed  // "nearly" or "just over"
+  | about     // "about", on either side
+
+pub fn write(shown: Approximation, style: Style, hedging: Hedging) -> Text {
+  hedge_words(shown.hedge, hedging, shown.numerator < 0) + number(shown, style)
+}
+
+// "Nearly -3" and "just over -3" could each mean either side, so a negative number gets the words
+// that a thermometer does.
+table hedge_words(hedge: Hedge, hedging: Hedging, is_negative: Bool) -> Str {
+  :exact                    | _         | _     => ""
+  :just_under or :just_over | :about    | _     => "about "
+  :just_under               | :directed | false => "nearly "
+  :just_over                | :directed | false => "just over "
+  :well_under               | _         | false => "less than "
+  :well_over                | _         | false => "more than "
+  :just_under               | :directed | true  => "just below "
+  :just_over                | :directed | true  => "just above "
+  :well_under               | _         | true  => "below "
+  :well_over                | _         | true  => "above "
+}
+
+fn number(shown: Approximation, style: Style) -> Text {
+  parts = shown.split()
+  if shown.is_decimal { return digits.decimal(parts) }
+  match style {
+    :mixed => digits.mixed(parts)
+    :characters => digits.characters(parts)
+  }
+}

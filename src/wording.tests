@@ -1,0 +1,68 @@
+import unicode
+import ./approximation { over }
+import ./ratio { Denominator, Ratio }
+
+// Writes a fraction as it's given, without reducing it.
+fn exactly(numerator: Int, denominator: Denominator, style: Style) -> Text {
+  over(Ratio { numerator, denominator }, denominator, false).write(style)
+}
+
+test "mixed numbers" {
+  expect exactly(3, 4, :mixed) == "3/4"
+  expect exactly(11, 4, :mixed) == "2 3/4"
+  expect exactly(-11, 4, :mixed) == "-2 3/4"
+  expect exactly(-2, 4, :mixed) == "-2/4"
+  expect exactly(8, 4, :mixed) == "2"
+  expect exactly(0, 4, :mixed) == "0"
+  expect exactly(Int.min_value(), 1, :mixed) == "-9223372036854775808"
+}
+
+test "fraction characters" {
+  expect exactly(11, 4, :characters) == "2¾"
+  expect exactly(-1, 2, :characters) == "-½"
+  expect exactly(2, 4, :characters) == "²\u{2044}₄"
+  expect exactly(17, 12, :characters) == "1⁵\u{2044}₁₂"
+  expect exactly(1_234_567_890, 9_876_543_210, :characters) == "¹²³⁴⁵⁶⁷⁸⁹⁰\u{2044}₉₈₇₆₅₄₃₂₁₀"
+  expect exactly(8, 4, :characters) == "2"
+}
+
+test "a decimal keeps all of its places, in every style" {
+  style = each(Style.all)
+  expect over(Ratio(-1, 20), 1000, true).write(style) == "-0.050"
+  expect over(Ratio(1999, 1000), 10, true).write(style) == "nearly 2.0"
+  expect over(Ratio(3, 1), 1, true).write(style) == "3"
+}
+
+fn in_halves(hundredths: [Int], hedging: Hedging) -> List<Text> {
+  hundredths.map(numerator => {
+    over(Ratio { numerator, denominator: 100 }, 2, false).write(:mixed, hedging)
+  })
+}
+
+test "each hedge has its words" {
+  expect in_halves([30, 49, 50, 51, 70], :directed)
+    == ["less than 1/2", "nearly 1/2", "1/2", "just over 1/2", "more than 1/2"]
+  expect in_halves([-70, -51, -50, -49, -30], :directed)
+    == ["below -1/2", "just below -1/2", "-1/2", "just above -1/2", "above -1/2"]
+}
+
+test "only a near miss can be called about" {
+  expect in_halves([30, 49, 50, 51, 70, -49, -30], :about) == [
+    "less than 1/2", "about 1/2", "1/2", "about 1/2", "more than 1/2", "about -1/2", "above -1/2",
+  ]
+}
+
+expect "{over(Ratio(276, 100), 4, false)}" == "just over 2 3/4"
+
+test "every fraction character means what Unicode says that it does" {
+  var singles = 0
+  for denominator in 2..=20 {
+    for numerator in 1..denominator {
+      text = exactly(numerator, denominator, :characters)
+      expect unicode.nfkc(text) == "{numerator}\u{2044}{denominator}"
+      if text.char_count() == 1 { singles += 1 }
+    }
+  }
+
+  expect singles == 18
+}
