@@ -1,11 +1,15 @@
 // Puts a hedge and a number together.
 
-import ./approximation { Approximation, Hedge }
+import ./approximation { Approximation, Hedge, Mixed }
 import ./digits
+import ./ratio { Ratio }
+import ./words
 
 pub type Style =
   | mixed       // 2 3/4
   | characters  // 2¾
+  | words       // two and three quarters
+  | chance      // three in four
 
 // How a near miss is worded. A far one always says its direction.
 pub type Hedging =
@@ -37,5 +41,16 @@ fn number(shown: Approximation, style: Style) -> Text {
   match style {
     :mixed => digits.mixed(parts)
     :characters => digits.characters(parts)
+    :words => words.words(parts)
+    :chance => chance(shown.value, parts) else words.words(parts)
   }
+}
+
+// Returns none for a value that can't be a chance. "None" and "all" are decided by the value, and
+// not by what's shown, or 1.001 would be "just over all".
+fn chance(value: Ratio, parts: Mixed) -> Text? {
+  if value.numerator < 0 or value.numerator > value.denominator { return none }
+  if value.numerator == 0 { return "none" }
+  if value.numerator == value.denominator { return "all" }
+  words.chance(parts.numerator, parts.denominator)
 }

@@ -26,6 +26,41 @@ test "fraction characters" {
   expect exactly(8, 4, :characters) == "2"
 }
 
+test "words" {
+  expect exactly(1, 2, :words) == "half"
+  expect exactly(1, 3, :words) == "one third"
+  expect exactly(2, 4, :words) == "two quarters"
+  expect exactly(5, 12, :words) == "five twelfths"
+  expect exactly(21, 32, :words) == "twenty-one thirty-seconds"
+  expect exactly(30, 40, :words) == "thirty fortieths"
+  expect exactly(5, 2, :words) == "two and a half"
+  expect exactly(9, 8, :words) == "one and an eighth"
+  expect exactly(12, 11, :words) == "one and an eleventh"
+  expect exactly(-11, 4, :words) == "minus two and three quarters"
+  expect exactly(0, 4, :words) == "zero"
+  expect exactly(99 * 250, 250, :words) == "ninety-nine"
+}
+
+test "a number that's too long for words is left in digits" {
+  expect exactly(3, 100, :words) == "3/100"
+  expect exactly(-201, 2, :words) == "-100 1/2"
+  expect exactly(3, 100, :chance) == "3 in 100"
+  expect exactly(1, 25_000, :chance) == "1 in 25,000"
+}
+
+test "chances" {
+  expect exactly(1, 7, :chance) == "one in seven"
+  expect exactly(19, 20, :chance) == "nineteen in twenty"
+  expect exactly(0, 7, :chance) == "none"
+  expect exactly(7, 7, :chance) == "all"
+}
+
+test "a value that can't be a chance is written in words" {
+  expect exactly(3, 2, :chance) == "one and a half"
+  expect exactly(-1, 3, :chance) == "minus one third"
+  expect over(Ratio(1001, 1000), 1, false).write(:chance) == "just over one"
+}
+
 test "a decimal keeps all of its places, in every style" {
   style = each(Style.all)
   expect over(Ratio(-1, 20), 1000, true).write(style) == "-0.050"
