@@ -50,7 +50,79 @@ pub fn approximate(
     meaning.is_within(value, tolerance, result.numerator, result.denominator)
   }
 
-  found = choosing.smallest(value, tolerance, denominators)
-  denominator = found else decimals.denominator_for(value, tolerance)
+  found = choosing.smallest([value], tolerance, denominators)
+  denominator = found else decimals.denominator_for([value], tolerance)
   approximation.over(value, denominator, is_decimal: found is none)
+}
+
+// Returns the values, in the same order, over the smallest allowed denominator that suits them all.
+// If there's none, they're all decimals with the same number of places.
+//
+// With `:up_to` and several values, this may try each denominator in turn.
+pub fn approximate_together(
+  values: [Ratio],
+  tolerance: Tolerance,
+  denominators: Denominators,
+) -> List<Approximation> {
+  claim result.size == values.size and every at, shown in result { shown.value == values[at] }
+
+  // They share one denominator, and either all are decimals or none is.
+  claim every shown in result {
+    shown.denominator == result[0].denominator and shown.is_decimal == result[0].is_decimal
+  }
+
+  // Fractions have an allowed denominator, and are within the tolerance.
+  claim every shown in result {
+    if not shown.is_decimal {
+      choosing.allows(denominators, shown.denominator)
+        and meaning.is_within(shown.value, tolerance, shown.numerator, shown.denominator)
+    }
+  }
+
+  // If any allowed denominator would do for all, they're fractions, and their own is no larger.
+  claim every other: Denominator {
+    if choosing.allows(denominators, other) and meaning.suits_all(values, tolerance, other) {
+      every shown in result { not shown.is_decimal and shown.denominator <= other }
+    }
+  }
+
+  // Decimals are within the tolerance too, if 18 places are enough for that.
+  claim if meaning.suits_all(values, tolerance, 1_000_000_000_000_000_000) {
+    every shown in result {
+      meaning.is_within(shown.value, tolerance, shown.numerator, shown.denominator)
+    }
+  }
+
+  // The smaller of two values never looks larger.
+  claim every a in result {
+    every b in result {
+      if meaning.excess(a.value, b.value.numerator, b.value.denominator) < 0 {
+        a.numerator <= b.numerator
+      }
+    }
+  }
+
+  found = choosing.smallest(values, tolerance, denominators)
+  denominator = found else decimals.denominator_for(values, tolerance)
+  all = values.map(value => approximation.over(value, denominator, is_decimal: found is none))
+
+  prove every shown in all {
+    if meaning.suits(shown.value, tolerance, denominator) {
+      meaning.is_within(shown.value, tolerance, shown.numerator, denominator)
+    }
+  } by {
+    meaning.closest_is_within(shown.value, tolerance, shown.numerator, denominator)
+  }
+
+  prove every a in all {
+    every b in all {
+      if meaning.excess(a.value, b.value.numerator, b.value.denominator) < 0 {
+        a.numerator <= b.numerator
+      }
+    }
+  } by {
+    meaning.closest_keeps_order(a.value, a.numerator, b.value, b.numerator, denominator)
+  }
+
+  all
 }

@@ -45,3 +45,21 @@ test "the largest denominator of all takes no time to reach" {
   expect parts(approximate(Ratio(most - 1, most), :exact, :up_to(most))) == (most - 1, most, :exact)
   expect approximate(Ratio(Int.min_value(), most), :exact, :up_to(most)).denominator == most
 }
+
+fn together(values: [Ratio], tolerance: Tolerance, denominators: Denominators) -> List<Text> {
+  approximate_together(values, tolerance, denominators).map(shown => "{shown}")
+}
+
+test "several values share the smallest denominator that suits them all" {
+  values = [Ratio(501, 1000), Ratio(1, 4), Ratio(66, 100), Ratio(7, 4)]
+  denominators = each(Denominators.up_to(12), Denominators.one_of([24, 4, 12, 3]))
+  expect together(values, one_percent, denominators)
+    == ["just over 6/12", "3/12", "nearly 8/12", "1 9/12"]
+}
+
+test "if one value needs a decimal, they all get one, with the same places" {
+  expect together([Ratio(1, 2), Ratio(1, 1000), Ratio(2, 1)], one_percent, :up_to(10))
+    == ["0.500", "0.001", "2.000"]
+}
+
+expect together([], one_percent, each(Denominators.up_to(10), Denominators.one_of([]))).is_empty()

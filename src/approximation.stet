@@ -30,6 +30,8 @@ pub type Approximation {
   // Nothing but 0 is shown as 0, and the sign is never wrong.
   claim (@numerator > 0) == (@value.numerator > 0) and (@numerator < 0) == (@value.numerator < 0)
 
+  // Apart from that, it's the closest that its denominator can come.
+  claim meaning.is_honest(@value, @numerator, @denominator)
   claim meaning.is_closest(@value, @numerator, @denominator)
 
 Approximation is Equal
@@ -47,7 +49,6 @@ pub fn over(value: Ratio, denominator: Denominator, is_decimal: Bool) -> Approxi
   require denominator > 1 or not value.is_partial()
   claim result.value == value and result.denominator == denominator
   claim result.is_decimal == is_decimal
-  claim meaning.is_honest(value, result.numerator, denominator)
 
   rounded = round_honestly(value, denominator)
   hedge = hedge_for(value, rounded, denominator)

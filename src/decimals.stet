@@ -12,21 +12,23 @@ const powers_of_ten: List<Denominator> = List.filled_by(19, places => Denominato
 // No decimal is exactly 1/3, and 18 threes would help nobody, so it gets about three digits.
 const in_place_of_exact: Tolerance = :relative(Ratio { numerator: 1, denominator: 1000 })
 
-// Returns the power of ten that the value is to be written over.
-pub fn denominator_for(value: Ratio, tolerance: Tolerance) -> Denominator {
-  claim result > 1 or not value.is_partial()
-  claim if meaning.suits(value, tolerance, finest) { meaning.suits(value, tolerance, result) }
+// Returns the power of ten that all of the values are to be written over.
+pub fn denominator_for(values: [Ratio], tolerance: Tolerance) -> Denominator {
+  claim result > 1 or not values.any(value => value.is_partial())
+  claim if meaning.suits_all(values, tolerance, finest) {
+    meaning.suits_all(values, tolerance, result)
+  }
 
-  if shortest(value, tolerance) is some(found) { return found }
-  if tolerance.is_zero() and shortest(value, in_place_of_exact) is some(found) { return found }
+  if shortest(values, tolerance) is some(found) { return found }
+  if tolerance.is_zero() and shortest(values, in_place_of_exact) is some(found) { return found }
   finest
 }
 
-fn shortest(value: Ratio, tolerance: Tolerance) -> Denominator? {
-  claim if reads_well(value, tolerance, finest) { result is not none }
+fn shortest(values: [Ratio], tolerance: Tolerance) -> Denominator? {
+  claim if values.all(value => reads_well(value, tolerance, finest)) { result is not none }
 
   prove powers_of_ten[18] == finest
-  powers_of_ten.first_where(denominator => reads_well(value, tolerance, denominator))
+  powers_of_ten.first_where(power => values.all(value => reads_well(value, tolerance, power)))
 }
 
 // People take a decimal to be rounded in the usual way. So 0.0001 gets more places, and isn't

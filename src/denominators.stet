@@ -4,7 +4,7 @@ part proofs/denominators
 
 import ./meaning
 import ./ratio { Allowance, Denominator, Ratio, Tolerance, allowance }
-import ./rounding { fits }
+import ./rounding { all_fit, fits }
 import ./search { Interval, simplest_in }
 
 // The denominators that a result may have. A list can be in any order.
@@ -17,28 +17,55 @@ pub spec fn allows(denominators: Denominators, denominator: Int) -> Bool {
   }
 }
 
-pub fn smallest(value: Ratio, tolerance: Tolerance, denominators: Denominators) -> Denominator? {
-  claim if result is some(found) {
-    allows(denominators, found) and meaning.suits(value, tolerance, found)
-  }
-
-  claim every other: Denominator {
-    if allows(denominators, other) and meaning.suits(value, tolerance, other) {
-      result is some(found) and found <= other
-    }
-  }
+// Returns the smallest allowed denominator that suits every value.
+pub fn smallest(values: [Ratio], tolerance: Tolerance, denominators: Denominators) -> Denominator? {
+  claim is_smallest(result, values, tolerance, denominators)
 
   match denominators {
-    :one_of(listed) => listed.filter(denominator => fits(value, tolerance, denominator)).min()
-    :up_to(largest) => {
-      found = smallest_of_all(value, tolerance)
-      if found <= largest { found } else { none }
-    }
+    :one_of(listed) => listed.filter(denominator => all_fit(values, tolerance, denominator)).min()
+    :up_to(largest) => smallest_up_to(values, tolerance, largest)
   }
 }
 
+spec fn is_smallest(
+  answer: Denominator?,
+  values: [Ratio],
+  tolerance: Tolerance,
+  denominators: Denominators,
+) -> Bool {
+  (if answer is some(found) {
+    allows(denominators, found) and meaning.suits_all(values, tolerance, found)
+  })
+    and every other: Denominator {
+      if allows(denominators, other) and meaning.suits_all(values, tolerance, other) {
+        answer is some(found) and found <= other
+      }
+    }
+}
+
+// Continued fractions answer this for one value, so the first try then succeeds. No such shortcut
+// is known for several, and the tries go on from the most that any of them needs alone.
+fn smallest_up_to(values: [Ratio], tolerance: Tolerance, largest: Denominator) -> Denominator? {
+  claim is_smallest(result, values, tolerance, :up_to(largest))
+
+  var first: Denominator = 1
+  for value in values {
+    invariant every other in 1..first { not meaning.suits_all(values, tolerance, other) }
+
+    first = max(first, smallest_alone(value, tolerance))
+  }
+
+  for denominator in first..=largest {
+    invariant every other in 1..denominator { not meaning.suits_all(values, tolerance, other) }
+
+    if all_fit(values, tolerance, denominator) { return denominator }
+  }
+
+  none
+}
+
 // There's always one, since the value's own denominator will do.
-fn smallest_of_all(value: Ratio, tolerance: Tolerance) -> Denominator {
+fn smallest_alone(value: Ratio, tolerance: Tolerance) -> Denominator {
   claim meaning.suits(value, tolerance, result)
   claim every other: Denominator {
     if meaning.suits(value, tolerance, other) { result <= other }

@@ -1,7 +1,9 @@
 // The terms that the claims are written in. None of this is compiled, and it calls none of the code
 // that it judges. Each function compares a value with the fraction `top / bottom`.
 
-import ./ratio { Ratio, Tolerance }
+part proofs/meaning
+
+import ./ratio { Denominator, Ratio, Tolerance }
 
 // The value minus the fraction, times both of their denominators.
 pub spec fn excess(value: Ratio, top: Int, bottom: Int) -> Int {
@@ -33,6 +35,10 @@ pub spec fn is_acceptable(value: Ratio, tolerance: Tolerance, top: Int, bottom: 
 // Whether the value can be shown over this denominator at all.
 pub spec fn suits(value: Ratio, tolerance: Tolerance, bottom: Int) -> Bool {
   any top: i128 { is_acceptable(value, tolerance, top, bottom) }
+}
+
+pub spec fn suits_all(values: [Ratio], tolerance: Tolerance, bottom: Int) -> Bool {
+  every value in values { suits(value, tolerance, bottom) }
 }
 
 // No honest fraction with this denominator is closer to the value.

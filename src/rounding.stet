@@ -57,3 +57,9 @@ pub fn fits(value: Ratio, tolerance: Tolerance, denominator: Denominator) -> Boo
   limit = allowed.size.checked_mul(denominator) else return true
   gap * allowed.parts <= limit
 }
+
+pub fn all_fit(values: [Ratio], tolerance: Tolerance, denominator: Denominator) -> Bool {
+  claim result == meaning.suits_all(values, tolerance, denominator)
+
+  values.all(value => fits(value, tolerance, denominator))
+}

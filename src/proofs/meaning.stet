@@ -1,0 +1,54 @@
+// What follows from showing each value as the closest honest fraction.
+
+part of meaning
+
+pub proof fn closest_is_within(value: Ratio, tolerance: Tolerance, top: i128, bottom: Denominator) {
+  claim if is_closest(value, top, bottom) and suits(value, tolerance, bottom) {
+    is_within(value, tolerance, top, bottom)
+  }
+}
+
+pub proof fn closest_keeps_order(
+  a: Ratio,
+  a_top: i128,
+  b: Ratio,
+  b_top: i128,
+  bottom: Denominator,
+) {
+  require is_honest(a, a_top, bottom) and is_closest(a, a_top, bottom)
+  require is_honest(b, b_top, bottom) and is_closest(b, b_top, bottom)
+  claim if excess(a, b.numerator, b.denominator) < 0 { a_top <= b_top }
+
+  if excess(a, b.numerator, b.denominator) < 0 and a_top > b_top {
+    stays_on_its_side(a, a_top, bottom)
+    stays_on_its_side(b, b_top, bottom)
+    prove if a.numerator >= a.denominator { b.numerator > b.denominator }
+    prove if a.numerator >= 0 { b.numerator > 0 }
+    prove if a.numerator >= -a.denominator { b.numerator > -b.denominator }
+
+    // Each could have had the other's numerator, so the midpoint of the two lies between them.
+    prove is_honest(a, b_top, bottom) and is_honest(b, a_top, bottom)
+    prove size_of(excess(a, a_top, bottom)) <= size_of(excess(a, b_top, bottom))
+    prove size_of(excess(b, b_top, bottom)) <= size_of(excess(b, a_top, bottom))
+    prove 2 * a.numerator * bottom >= (a_top + b_top) * a.denominator
+    prove 2 * b.numerator * bottom <= (a_top + b_top) * b.denominator
+    mul_monotonic((a_top + b_top) * a.denominator, 2 * a.numerator * bottom, b.denominator)
+    mul_monotonic(2 * b.numerator * bottom, (a_top + b_top) * b.denominator, a.denominator)
+  }
+}
+
+// Rounding never carries a value across -1, 0 or 1.
+proof fn stays_on_its_side(value: Ratio, top: i128, bottom: Denominator) {
+  require is_honest(value, top, bottom) and is_closest(value, top, bottom)
+  claim if value.numerator >= value.denominator { top >= bottom }
+  claim if value.numerator <= -value.denominator { top <= -bottom }
+  claim if value.numerator == 0 { top == 0 }
+
+  if value.numerator >= value.denominator {
+    prove size_of(excess(value, top, bottom)) <= size_of(excess(value, bottom, bottom))
+  } else if value.numerator <= -value.denominator {
+    prove size_of(excess(value, top, bottom)) <= size_of(excess(value, -bottom, bottom))
+  } else if value.numerator == 0 {
+    prove size_of(excess(value, top, bottom)) <= size_of(excess(value, 0, bottom))
+  }
+}
