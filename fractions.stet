@@ -52,7 +52,11 @@ pub fn approximate(
 
   found = choosing.smallest([value], tolerance, denominators)
   denominator = found else decimals.denominator_for([value], tolerance)
-  approximation.over(value, denominator, is_decimal: found is none)
+  shown = approximation.over(value, denominator, is_decimal: found is none)
+
+  // Without this step, the proof takes a long search.
+  proof meaning.closest_is_within(value, tolerance, shown.numerator, denominator)
+  shown
 }
 
 // Returns the values, in the same order, over the smallest allowed denominator that suits them all.

@@ -63,3 +63,16 @@ test "if one value needs a decimal, they all get one, with the same places" {
 }
 
 expect together([], one_percent, each(Denominators.up_to(10), Denominators.one_of([]))).is_empty()
+
+test "exact values get their least common denominator at once, however large" {
+  tolerance = each(Tolerance.exact, Tolerance.relative(Ratio(0, 5)))
+  expect together([Ratio(2, 8), Ratio(-1, 6)], tolerance, :up_to(12)) == ["3/12", "-2/12"]
+  expect together([Ratio(2, 8), Ratio(-1, 6)], tolerance, :up_to(11))
+    == ["0.2500", "just above -0.1667"]
+
+  primes = [Ratio(1, 1_000_000_007), Ratio(1, 998_244_353)]
+  any_at_all: Denominators = :up_to(Int.max_value())
+  expect approximate_together(primes, tolerance, any_at_all)[0].denominator
+    == 1_000_000_007 * 998_244_353
+  expect approximate_together(primes + [Ratio(1, 11)], tolerance, any_at_all)[0].is_decimal
+}

@@ -23,6 +23,7 @@ pub fn smallest(values: [Ratio], tolerance: Tolerance, denominators: Denominator
 
   match denominators {
     :one_of(listed) => listed.filter(denominator => all_fit(values, tolerance, denominator)).min()
+    :up_to(largest) if tolerance.is_zero() => least_common(values, tolerance, largest)
     :up_to(largest) => smallest_up_to(values, tolerance, largest)
   }
 }
@@ -62,6 +63,47 @@ fn smallest_up_to(values: [Ratio], tolerance: Tolerance, largest: Denominator) -
   }
 
   none
+}
+
+// With no tolerance, the answer is a least common multiple, which may be far too large to count to.
+fn least_common(values: [Ratio], tolerance: Tolerance, largest: Denominator) -> Denominator? {
+  proved require tolerance.is_zero()
+  claim is_smallest(result, values, tolerance, :up_to(largest))
+
+  var common: Denominator = 1
+  for at, value in values {
+    invariant common <= largest
+    invariant every other: Denominator {
+      meaning.suits_all(values[..at], tolerance, other) == (other % common == 0)
+    }
+
+    own = smallest_alone(value, tolerance)
+    multiple = least_common_multiple(common, own)
+    prove every other: Denominator {
+      meaning.suits(value, tolerance, other) == (other % own == 0)
+    } by {
+      exact_denominators_are_multiples(value, tolerance, own, other)
+    }
+
+    if multiple > largest { return none }
+    common = Denominator(multiple)
+  }
+
+  common
+}
+
+fn least_common_multiple(a: Denominator, b: Denominator) -> i128 {
+  claim result >= 1
+  claim every other: Denominator { (other % result == 0) == (other % a == 0 and other % b == 0) }
+
+  divisor = a.gcd(b)
+  prove every other: Denominator {
+    (other % (a / divisor * b) == 0) == (other % a == 0 and other % b == 0)
+  } by {
+    common_multiples(a, b, divisor, other)
+  }
+
+  i128(a / divisor) * b
 }
 
 // There's always one, since the value's own denominator will do.

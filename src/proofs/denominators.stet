@@ -75,3 +75,105 @@ proof fn within_means(
   prove meaning.is_within(value, tolerance, top, bottom)
     == (meaning.size_of(excess) * allowed.parts <= allowed.size * bottom)
 }
+
+// If some other denominator were exact, its remainder would be too, and that's smaller.
+proof fn exact_denominators_are_multiples(
+  value: Ratio,
+  tolerance: Tolerance,
+  least: Denominator,
+  other: Denominator,
+) {
+  require tolerance.is_zero() and meaning.suits(value, tolerance, least)
+  require every each: Denominator {
+    if meaning.suits(value, tolerance, each) { least <= each }
+  }
+
+  claim meaning.suits(value, tolerance, other) == (other % least == 0)
+
+  exact_means(value, tolerance, least)
+  exact_means(value, tolerance, other)
+  rest = other % least
+  times = other / least
+  top = value.numerator * least / value.denominator
+  prove value.numerator * least == top * value.denominator
+  prove value.numerator * other == times * top * value.denominator + value.numerator * rest
+  if rest == 0 {
+    multiple_divides(times * top, value.denominator)
+  } else if meaning.suits(value, tolerance, other) {
+    exact_means(value, tolerance, rest)
+    other_top = value.numerator * other / value.denominator
+    prove value.numerator * rest == (other_top - times * top) * value.denominator
+    multiple_divides(other_top - times * top, value.denominator)
+    prove meaning.suits(value, tolerance, rest)
+  }
+}
+
+proof fn exact_means(value: Ratio, tolerance: Tolerance, bottom: Denominator) {
+  require tolerance.is_zero()
+  claim meaning.suits(value, tolerance, bottom)
+    == (value.numerator * bottom % value.denominator == 0)
+
+  prove every top: i128 {
+    if meaning.is_within(value, tolerance, top, bottom) {
+      value.numerator * bottom % value.denominator == 0
+    }
+  } by {
+    prove value.numerator * bottom == top * value.denominator
+    multiple_divides(top, value.denominator)
+  }
+
+  if value.numerator * bottom % value.denominator == 0 {
+    quotient = value.numerator * bottom / value.denominator
+    prove meaning.excess(value, quotient, bottom) == 0
+    prove -(1 << 126) <= quotient <= 1 << 126
+    prove meaning.is_acceptable(value, tolerance, i128(quotient), bottom)
+  }
+}
+
+proof fn multiple_divides(times: Int, divisor: Int) {
+  require divisor >= 1
+  claim times * divisor % divisor == 0
+}
+
+spec fn divides_both(divisor: Int, a: Int, b: Int) -> Bool {
+  divisor >= 1 and a % divisor == 0 and b % divisor == 0
+}
+
+// Bézout's identity: some sum of multiples of two numbers divides them both.
+spec fn bezout(a: Int, b: Int) -> (Int, Int) {
+  decreases max(b, 0)
+  claim if a >= 1 and b >= 0 { divides_both(a * result.0 + b * result.1, a, b) }
+
+  if a <= 0 or b <= 0 { return (1, 0) }
+  (x, y) = bezout(b, a % b)
+  divisor = b * x + a % b * y
+  prove a * y + b * (x - a / b * y) == divisor
+  prove a == (a / b * (b / divisor) + a % b / divisor) * divisor
+  proof multiple_divides(a / b * (b / divisor) + a % b / divisor, divisor)
+  (y, x - a / b * y)
+}
+
+proof fn common_multiples(a: Denominator, b: Denominator, divisor: Int, other: Denominator) {
+  require divisor == a.gcd(b)
+
+  spec least = a / divisor * b
+  claim least >= 1 and (other % least == 0) == (other % a == 0 and other % b == 0)
+
+  prove least * divisor == a * b
+  prove least == b / divisor * a
+  if other % least == 0 {
+    prove other == other / least * (a / divisor) * b
+    prove other == other / least * (b / divisor) * a
+    multiple_divides(other / least * (a / divisor), b)
+    multiple_divides(other / least * (b / divisor), a)
+  } else if other % a == 0 and other % b == 0 {
+    (x, y) = bezout(a, b)
+    sum = a * x + b * y
+    prove divisor % sum == 0
+    prove other * sum == (other / b * x + other / a * y) * a * b
+    times = divisor / sum * (other / b * x + other / a * y)
+    prove other * divisor == times * a * b
+    prove other == times * least
+    multiple_divides(times, least)
+  }
+}
