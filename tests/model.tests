@@ -1,0 +1,93 @@
+// Compares the package with a slow search that's written from the spec, and shares no code with it.
+
+import fractions { Approximation, Denominator, Denominators, Hedge, Ratio, Tolerance }
+
+type Top = Int where -60 <= it <= 60
+type Bottom = Int where 1 <= it <= 40
+type Leeway = Int where 0 <= it <= 300
+
+data Value { top: Top, bottom: Bottom }
+data Limit { thousandths: Leeway, is_relative: Bool }
+
+fn Limit.tolerance(self) -> Tolerance {
+  margin = Ratio { numerator: @thousandths, denominator: 1000 }
+  if @is_relative { :relative(margin) } else { :absolute(margin) }
+}
+
+fn would_do(value: Value, limit: Limit, top: Int, bottom: Int) -> Bool {
+  if value.top != 0 and value.top.abs() < value.bottom {
+    if top.sign() != value.top.sign() or top.abs() >= bottom { return false }
+  }
+
+  gap = (top * value.bottom - value.top * bottom).abs()
+  base = if limit.is_relative { value.top.abs() } else { value.bottom }
+  gap * 1000 <= limit.thousandths * base * bottom
+}
+
+fn any_would_do(value: Value, limit: Limit, bottom: Int) -> Bool {
+  middle = value.top * bottom / value.bottom
+  for top in middle - 2..=middle + 2 {
+    if would_do(value, limit, top, bottom) { return true }
+  }
+
+  false
+}
+
+fn slow_smallest(values: [Value], limit: Limit, allowed: [Int]) -> Int? {
+  allowed.sorted().first_where(bottom => values.all(value => any_would_do(value, limit, bottom)))
+}
+
+fn check(shown: Approximation, value: Value, limit: Limit, expected: Int?) {
+  expect shown.is_decimal == (expected is none)
+  if expected is some(bottom) { expect shown.denominator == bottom }
+  if shown.is_decimal { expect "{shown.denominator}".trim_chars("0") == "1" }
+  if expected is not none or limit.thousandths > 0 {
+    expect would_do(value, limit, Int(shown.numerator), shown.denominator)
+  }
+
+  side = (value.top * shown.denominator - Int(shown.numerator) * value.bottom).sign()
+  expect side == side_of(shown.hedge)
+}
+
+table side_of(hedge: Hedge) -> Int {
+  :just_under or :well_under => -1
+  :exact                     => 0
+  :just_over or :well_over   => 1
+}
+
+test "every small ratio gets the denominator that a slow search finds" {
+  limit = Limit { thousandths: each(0, 1, 10, 25, 100, 300), is_relative: each(false, true) }
+  largest = each(1, 7, 40)
+  allowed = List.filled_by(largest, at => at + 1)
+  for bottom in 1..=40 {
+    for top in -60..=60 {
+      value = Value { top, bottom }
+      shown = fractions.approximate(Ratio(top, bottom), limit.tolerance(), :up_to(largest))
+      check(shown, value, limit, slow_smallest([value], limit, allowed))
+    }
+  }
+}
+
+fn check_together(values: [Value], limit: Limit, denominators: Denominators, allowed: [Int]) {
+  ratios = values.map(value => Ratio { numerator: value.top, denominator: value.bottom })
+  all = fractions.approximate_together(ratios, limit.tolerance(), denominators)
+  expected = slow_smallest(values, limit, allowed)
+  expect all.size == values.size
+  for at, shown in all { check(shown, values[at], limit, expected) }
+  if ratios is [ratio] {
+    expect fractions.approximate(ratio, limit.tolerance(), denominators) == all[0]
+  }
+}
+
+test "so do several, up to a largest denominator" (
+  values: List<Value>,
+  limit: Limit,
+  largest: Bottom,
+) {
+  check_together(values, limit, :up_to(largest), List.filled_by(largest, at => at + 1))
+}
+
+test "so do several, from a list" (values: List<Value>, limit: Limit, listed: List<Bottom>) {
+  denominators: Denominators = :one_of(listed.map(bottom => Denominator(bottom)))
+  check_together(values, limit, denominators, listed.map(bottom => Int(bottom)))
+}
