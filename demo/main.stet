@@ -1,0 +1,27 @@
+// Uses the package for a news story, a recipe and a poll.
+
+import fractions { Ratio, Tolerance }
+
+fn main() {
+  // A relative tolerance suits chances, since it stays in proportion to a small one.
+  roughly: Tolerance = :relative(Ratio(5, 100))
+  for (outcome, trains) in [("on time", 6643), ("late", 1437), ("canceled", 98), ("derailed", 1)] {
+    share = fractions.approximate(Ratio(trains, 10_000), roughly, :one_of(round_numbers))
+    Console.print("Trains {outcome}: {share.write(:chance)}")
+  }
+
+  // A cook only has some measures, and a cup holds 240 ml.
+  for (ingredient, ml) in [("flour", 660), ("milk", 163), ("oil", 28)] {
+    cups = fractions.approximate(Ratio(ml, 240), :absolute(Ratio(1, 50)), :one_of([2, 3, 4, 8]))
+    Console.print("Cups of {ingredient}: {cups.write(:characters, :about)}")
+  }
+
+  // Shares are easier to compare over one denominator.
+  answers = ["Yes", "No", "Unsure"]
+  votes = [Ratio(612, 1204), Ratio(355, 1204), Ratio(237, 1204)]
+  for at, share in fractions.approximate_together(votes, :absolute(Ratio(1, 50)), :up_to(20)) {
+    Console.print("{answers[at]}: {share.write(:chance)}")
+  }
+}
+
+const round_numbers: List<fractions.Denominator> = [2, 3, 4, 5, 7, 10, 20, 50, 100, 1000, 10_000]
