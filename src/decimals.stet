@@ -27,7 +27,6 @@ pub fn denominator_for(values: [Ratio], tolerance: Tolerance) -> Denominator {
 fn shortest(values: [Ratio], tolerance: Tolerance) -> Denominator? {
   claim if values.all(value => reads_well(value, tolerance, finest)) { result is not none }
 
-  prove powers_of_ten[18] == finest
   powers_of_ten.first_where(power => values.all(value => reads_well(value, tolerance, power)))
 }
 

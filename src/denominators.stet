@@ -50,15 +50,9 @@ fn smallest_up_to(values: [Ratio], tolerance: Tolerance, largest: Denominator) -
   claim is_smallest(result, values, tolerance, :up_to(largest))
 
   var first: Denominator = 1
-  for value in values {
-    invariant every other in 1..first { not meaning.suits_all(values, tolerance, other) }
-
-    first = max(first, smallest_alone(value, tolerance))
-  }
+  for value in values { first = max(first, smallest_alone(value, tolerance)) }
 
   for denominator in first..=largest {
-    invariant every other in 1..denominator { not meaning.suits_all(values, tolerance, other) }
-
     if all_fit(values, tolerance, denominator) { return denominator }
   }
 
@@ -125,11 +119,9 @@ fn smallest_alone(value: Ratio, tolerance: Tolerance) -> Denominator {
   }
 
   spec top = whole * found.bottom + found.top
-  prove -(1 << 126) <= whole * found.bottom <= 1 << 126
-  prove meaning.is_acceptable(value, tolerance, top, found.bottom) by {
-    interval_is_what_is_acceptable(value, tolerance, interval, top, found.bottom)
-  }
+  prove meaning.is_acceptable(value, tolerance, top, found.bottom)
 
+  // Every acceptable fraction is in the interval, so the search has missed none.
   prove every other: Denominator {
     every other_top: i128 {
       if meaning.is_acceptable(value, tolerance, other_top, other) { found.bottom <= other }

@@ -39,18 +39,8 @@ proof fn interval_is_what_is_acceptable(
   prove interval.low * bottom == max((middle - allowed.size) * bottom, 0)
   prove interval.high * bottom == min((middle + allowed.size) * bottom, interval.scale * bottom)
   prove part * interval.scale == part * value.denominator * allowed.parts
-  prove if 0 < part < bottom { 0 < part * interval.scale < interval.scale * bottom }
   prove if 0 < part < bottom {
     interval.contains(part, bottom) == meaning.is_within(value, tolerance, top, bottom)
-  }
-
-  if value.is_partial() {
-    prove whole == if value.numerator > 0 { 0 } else { -1 }
-    prove meaning.is_honest(value, top, bottom) == (0 < part < bottom)
-  } else {
-    prove 0 <= middle <= interval.scale
-    prove 0 < middle - allowed.size and middle + allowed.size < interval.scale
-    prove if meaning.is_within(value, tolerance, top, bottom) { 0 < part < bottom }
   }
 }
 
@@ -69,11 +59,6 @@ proof fn within_means(
   spec scaled = (top - whole * bottom) * value.denominator * allowed.parts
   claim meaning.is_within(value, tolerance, top, bottom)
     == ((middle - allowed.size) * bottom <= scaled <= (middle + allowed.size) * bottom)
-
-  excess = meaning.excess(value, top, bottom)
-  prove excess * allowed.parts == middle * bottom - scaled
-  prove meaning.is_within(value, tolerance, top, bottom)
-    == (meaning.size_of(excess) * allowed.parts <= allowed.size * bottom)
 }
 
 // If some other denominator were exact, its remainder would be too, and that's smaller.
@@ -95,16 +80,10 @@ proof fn exact_denominators_are_multiples(
   rest = other % least
   times = other / least
   top = value.numerator * least / value.denominator
-  prove value.numerator * least == top * value.denominator
-  prove value.numerator * other == times * top * value.denominator + value.numerator * rest
-  if rest == 0 {
-    multiple_divides(times * top, value.denominator)
-  } else if meaning.suits(value, tolerance, other) {
+  if rest != 0 and meaning.suits(value, tolerance, other) {
     exact_means(value, tolerance, rest)
     other_top = value.numerator * other / value.denominator
     prove value.numerator * rest == (other_top - times * top) * value.denominator
-    multiple_divides(other_top - times * top, value.denominator)
-    prove meaning.suits(value, tolerance, rest)
   }
 }
 
@@ -113,20 +92,9 @@ proof fn exact_means(value: Ratio, tolerance: Tolerance, bottom: Denominator) {
   claim meaning.suits(value, tolerance, bottom)
     == (value.numerator * bottom % value.denominator == 0)
 
-  prove every top: i128 {
-    if meaning.is_within(value, tolerance, top, bottom) {
-      value.numerator * bottom % value.denominator == 0
-    }
-  } by {
-    prove value.numerator * bottom == top * value.denominator
-    multiple_divides(top, value.denominator)
-  }
-
   if value.numerator * bottom % value.denominator == 0 {
     quotient = value.numerator * bottom / value.denominator
     prove meaning.excess(value, quotient, bottom) == 0
-    prove -(1 << 126) <= quotient <= 1 << 126
-    prove meaning.is_acceptable(value, tolerance, i128(quotient), bottom)
   }
 }
 
@@ -159,21 +127,9 @@ proof fn common_multiples(a: Denominator, b: Denominator, divisor: Int, other: D
   spec least = a / divisor * b
   claim least >= 1 and (other % least == 0) == (other % a == 0 and other % b == 0)
 
-  prove least * divisor == a * b
-  prove least == b / divisor * a
-  if other % least == 0 {
-    prove other == other / least * (a / divisor) * b
-    prove other == other / least * (b / divisor) * a
-    multiple_divides(other / least * (a / divisor), b)
-    multiple_divides(other / least * (b / divisor), a)
-  } else if other % a == 0 and other % b == 0 {
+  if other % a == 0 and other % b == 0 {
     (x, y) = bezout(a, b)
     sum = a * x + b * y
     prove divisor % sum == 0
-    prove other * sum == (other / b * x + other / a * y) * a * b
-    times = divisor / sum * (other / b * x + other / a * y)
-    prove other * divisor == times * a * b
-    prove other == times * least
-    multiple_divides(times, least)
   }
 }

@@ -20,20 +20,12 @@ pub proof fn closest_keeps_order(
   claim if excess(a, b.numerator, b.denominator) < 0 { a_top <= b_top }
 
   if excess(a, b.numerator, b.denominator) < 0 and a_top > b_top {
-    stays_on_its_side(a, a_top, bottom)
     stays_on_its_side(b, b_top, bottom)
-    prove if a.numerator >= a.denominator { b.numerator > b.denominator }
-    prove if a.numerator >= 0 { b.numerator > 0 }
-    prove if a.numerator >= -a.denominator { b.numerator > -b.denominator }
 
     // Each could have had the other's numerator, so the midpoint of the two lies between them.
     prove is_honest(a, b_top, bottom) and is_honest(b, a_top, bottom)
-    prove size_of(excess(a, a_top, bottom)) <= size_of(excess(a, b_top, bottom))
-    prove size_of(excess(b, b_top, bottom)) <= size_of(excess(b, a_top, bottom))
     prove 2 * a.numerator * bottom >= (a_top + b_top) * a.denominator
     prove 2 * b.numerator * bottom <= (a_top + b_top) * b.denominator
-    mul_monotonic((a_top + b_top) * a.denominator, 2 * a.numerator * bottom, b.denominator)
-    mul_monotonic(2 * b.numerator * bottom, (a_top + b_top) * b.denominator, a.denominator)
   }
 }
 
@@ -48,7 +40,5 @@ proof fn stays_on_its_side(value: Ratio, top: i128, bottom: Denominator) {
     prove size_of(excess(value, top, bottom)) <= size_of(excess(value, bottom, bottom))
   } else if value.numerator <= -value.denominator {
     prove size_of(excess(value, top, bottom)) <= size_of(excess(value, -bottom, bottom))
-  } else if value.numerator == 0 {
-    prove size_of(excess(value, top, bottom)) <= size_of(excess(value, 0, bottom))
   }
 }

@@ -30,12 +30,10 @@ proof fn mediant_is_simplest(interval: Interval, left: Bound, right: Bound, top:
   if interval.contains(top, bottom) {
     lefts = right.top * bottom - top * right.bottom
     rights = top * left.bottom - left.top * bottom
-    prove lefts * interval.scale
-      == right.to_high * bottom + right.bottom * (interval.high * bottom - top * interval.scale)
-    prove rights * interval.scale
-      == left.to_low * bottom + left.bottom * (top * interval.scale - interval.low * bottom)
     prove lefts >= 1
     prove rights >= 1
+
+    // This is where it matters that the bounds are neighbors.
     prove bottom == lefts * left.bottom + rights * right.bottom
   }
 }
