@@ -57,7 +57,12 @@ pub fn simplest_in(interval: Interval) -> Fraction {
 }
 
 // Takes the mediant with the other bound, this many times over.
-inline fn Bound.toward(self, other: Bound, steps: i128) -> Bound {
+fn Bound.toward(self, other: Bound, steps: i128) -> Bound {
+  // Stating the ranges here keeps the overflow proofs short enough for a user's build to redo.
+  proved require steps >= 0 and 0 <= @top <= @bottom and 0 <= other.top <= other.bottom
+  proved require @bottom + steps * other.bottom < 1 << 126
+  proved require 0 <= steps * other.to_low <= @to_low and 0 <= steps * other.to_high <= @to_high
+
   Bound {
     top: @top + steps * other.top,
     bottom: @bottom + steps * other.bottom,

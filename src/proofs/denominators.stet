@@ -131,5 +131,8 @@ proof fn common_multiples(a: Denominator, b: Denominator, divisor: Int, other: D
     (x, y) = bezout(a, b)
     sum = a * x + b * y
     prove divisor % sum == 0
+
+    // So `other` is a multiple of a * b / sum, and that's a multiple of `least`.
+    prove other * sum == (other / b * x + other / a * y) * a * b
   }
 }
