@@ -37,8 +37,10 @@ fn read_number(text: Str) -> (i128, i128) {
   }
 
   if text.bytes.find_where(byte => byte >= 128) is some(at) {
-    fraction = unicode.nfkc(text[at..]).replace("\u{2044}", "/")
-    return plus(if at == 0 { 0 } else { count(text[..at]) }, read_number(fraction))
+    fraction = unicode.nfkc(text[at..])
+    (top, bottom) = fraction.cut_text("\u{2044}")
+    whole = if at == 0 { 0 } else { count(text[..at]) }
+    return plus(whole, (count(top), count(bottom else panic("can't read {text}"))))
   }
 
   match (text.cut(' '), text.cut('/')) {
