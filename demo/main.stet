@@ -1,12 +1,13 @@
 // Uses the package for a news story, a recipe and a poll.
 
-import fractions { Ratio, Tolerance }
+import fractions { Denominators, Ratio, Tolerance }
 
 fn main() {
   // A relative tolerance suits chances, since it stays in proportion to a small one.
   roughly: Tolerance = :relative(Ratio(5, 100))
+  round_numbers: Denominators = :one_of([2, 3, 4, 5, 7, 10, 20, 50, 100, 1000, 10_000])
   for (outcome, trains) in [("on time", 6643), ("late", 1437), ("canceled", 98), ("derailed", 1)] {
-    share = fractions.approximate(Ratio(trains, 10_000), roughly, :one_of(round_numbers))
+    share = fractions.approximate(Ratio(trains, 10_000), roughly, round_numbers)
     Console.print("Trains {outcome}: {share.write(:chance)}")
   }
 
@@ -23,5 +24,3 @@ fn main() {
     Console.print("{answers[at]}: {share.write(:chance)}")
   }
 }
-
-const round_numbers: List<fractions.Denominator> = [2, 3, 4, 5, 7, 10, 20, 50, 100, 1000, 10_000]
