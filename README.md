@@ -72,7 +72,7 @@ These hold for every input, for one value or several:
 - A result's `hedge` is `:exact` just when it's exact, and otherwise names the value's true side.
 - A value between 0 and 1 is shown as a number between them. Only 0 is shown as 0, and the sign is
   never wrong.
-- A decimal is within the tolerance too, whenever 18 places are enough for that.
+- A decimal is within the tolerance too, whenever 18 places are enough for every value.
 - Several values come back in order, over one denominator, and a smaller one never gets a larger
   numerator.
 - `split()` adds back up to the number that's shown.
