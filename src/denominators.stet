@@ -121,12 +121,13 @@ fn smallest_alone(value: Ratio, tolerance: Tolerance) -> Denominator {
   spec top = whole * found.bottom + found.top
   prove meaning.is_acceptable(value, tolerance, top, found.bottom)
 
-  // Every acceptable fraction is in the interval, so the search has missed none.
+  // The search has missed nothing.
   prove every other: Denominator {
     every other_top: i128 {
       if meaning.is_acceptable(value, tolerance, other_top, other) { found.bottom <= other }
     }
   } by {
+    // Every acceptable fraction is in the interval.
     interval_is_what_is_acceptable(value, tolerance, interval, other_top, other)
   }
 
