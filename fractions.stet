@@ -97,10 +97,10 @@ pub fn approximate_together(
     }
   }
 
-  // The smaller of two values never looks larger.
+  // The smaller of two values never looks larger, and equal ones look alike.
   claim every a in result {
     every b in result {
-      if meaning.excess(a.value, b.value.numerator, b.value.denominator) < 0 {
+      if meaning.excess(a.value, b.value.numerator, b.value.denominator) <= 0 {
         a.numerator <= b.numerator
       }
     }
@@ -120,7 +120,7 @@ pub fn approximate_together(
 
   prove every a in all {
     every b in all {
-      if meaning.excess(a.value, b.value.numerator, b.value.denominator) < 0 {
+      if meaning.excess(a.value, b.value.numerator, b.value.denominator) <= 0 {
         a.numerator <= b.numerator
       }
     }

@@ -26,6 +26,27 @@ test "none and all are passed over, though they're within the tolerance" {
   expect parts(approximate(Ratio(1001, 1000), one_percent, denominators)) == (1, 1, :just_over)
 }
 
+const a_half: Tolerance = :absolute(Ratio { numerator: 1, denominator: 2 })
+
+test "a tie goes away from zero, unless that would read as all" {
+  sign = each(1, -1)
+  (value, denominator, numerator) = each(
+    (Ratio(sign * 3, 8), 4, 2),
+    (Ratio(sign * 5, 8), 4, 3),
+    (Ratio(sign * 5, 2), 1, 3),
+    (Ratio(sign * 1, 8), 4, 1),
+    (Ratio(sign * 7, 8), 4, 3),
+    (Ratio(sign * 9, 8), 4, 5),
+  )
+
+  expect approximate(value, a_half, :one_of([denominator])).numerator == sign * numerator
+}
+
+test "a decimal's tie goes away from zero too" {
+  expect together([Ratio(25, 100), Ratio(-1, 4), Ratio(35, 100)], a_half, :one_of([]))
+    == ["nearly 0.3", "just above -0.3", "nearly 0.4"]
+}
+
 test "a largest denominator allows all that are no larger" {
   pi = Ratio(3_141_592_653_589_793, 1_000_000_000_000_000)
   millionth: Tolerance = :absolute(Ratio(1, 1_000_000))

@@ -30,9 +30,10 @@ pub type Approximation {
   // Nothing but 0 is shown as 0, and the sign is never wrong.
   claim (@numerator > 0) == (@value.numerator > 0) and (@numerator < 0) == (@value.numerator < 0)
 
-  // Apart from that, it's the closest that its denominator can come.
+  // Apart from that, it's the closest that its denominator can come, and a tie goes away from zero.
   claim meaning.is_honest(@value, @numerator, @denominator)
   claim meaning.is_closest(@value, @numerator, @denominator)
+  claim meaning.breaks_ties_outward(@value, @numerator, @denominator)
 
 Approximation is Equal
 

@@ -49,3 +49,12 @@ pub spec fn is_closest(value: Ratio, top: Int, bottom: Int) -> Bool {
     }
   }
 }
+
+// No honest fraction with this denominator is just as close, and farther from zero.
+pub spec fn breaks_ties_outward(value: Ratio, top: Int, bottom: Int) -> Bool {
+  every other: i128 {
+    if is_honest(value, other, bottom) and size_of(other) > size_of(top) {
+      size_of(excess(value, top, bottom)) < size_of(excess(value, other, bottom))
+    }
+  }
+}

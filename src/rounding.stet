@@ -11,6 +11,9 @@ pub data Rounding { numerator: i128, excess: i128 }
 pub fn round(value: Ratio, denominator: Denominator) -> Rounding {
   claim result.excess == meaning.excess(value, result.numerator, denominator)
   claim 2 * meaning.size_of(result.excess) <= value.denominator
+  claim if 2 * meaning.size_of(result.excess) == value.denominator {
+    (result.excess < 0) == (value.numerator > 0)
+  }
 
   scaled = i128(value.numerator) * denominator
   below = scaled.floor_div(value.denominator)
@@ -33,6 +36,7 @@ pub fn round_honestly(value: Ratio, denominator: Denominator) -> Rounding {
   claim result.excess == meaning.excess(value, result.numerator, denominator)
   claim meaning.is_honest(value, result.numerator, denominator)
   claim meaning.is_closest(value, result.numerator, denominator)
+  claim meaning.breaks_ties_outward(value, result.numerator, denominator)
 
   nearest = round(value, denominator)
   if not is_misleading(value, nearest.numerator, denominator) { return nearest }

@@ -14,23 +14,31 @@ fn Limit.tolerance(self) -> Tolerance {
   if @is_relative { :relative(margin) } else { :absolute(margin) }
 }
 
-fn would_do(value: Value, limit: Limit, top: Int, bottom: Int) -> Bool {
-  if value.top != 0 and value.top.abs() < value.bottom {
-    if top.sign() != value.top.sign() or top.abs() >= bottom { return false }
-  }
+// The distance from the value to the fraction, times both of their denominators.
+fn gap(value: Value, top: Int, bottom: Int) -> Int {
+  (top * value.bottom - value.top * bottom).abs()
+}
 
-  gap = (top * value.bottom - value.top * bottom).abs()
+fn misleads(value: Value, top: Int, bottom: Int) -> Bool {
+  0 < value.top.abs() < value.bottom and (top.sign() != value.top.sign() or top.abs() >= bottom)
+}
+
+fn would_do(value: Value, limit: Limit, top: Int, bottom: Int) -> Bool {
   base = if limit.is_relative { value.top.abs() } else { value.bottom }
-  gap * 1000 <= limit.thousandths * base * bottom
+  not misleads(value, top, bottom)
+    and gap(value, top, bottom) * 1000 <= limit.thousandths * base * bottom
+}
+
+fn tops_around(value: Value, bottom: Int) -> List<Int> {
+  List.filled_by(5, at => value.top * bottom / value.bottom - 2 + at)
+}
+
+fn nearest(value: Value, tops: [Int], bottom: Int) -> Int {
+  tops.min_by(top => (gap(value, top, bottom), -top.abs())) else panic("there's no numerator")
 }
 
 fn any_would_do(value: Value, limit: Limit, bottom: Int) -> Bool {
-  middle = value.top * bottom / value.bottom
-  for top in middle - 2..=middle + 2 {
-    if would_do(value, limit, top, bottom) { return true }
-  }
-
-  false
+  tops_around(value, bottom).any(top => would_do(value, limit, top, bottom))
 }
 
 fn slow_smallest(values: [Value], limit: Limit, allowed: [Int]) -> Int? {
@@ -44,6 +52,10 @@ fn check(shown: Approximation, value: Value, limit: Limit, expected: Int?) {
   if expected is not none or limit.thousandths > 0 {
     expect would_do(value, limit, Int(shown.numerator), shown.denominator)
   }
+
+  honest =
+    tops_around(value, shown.denominator).filter(top => not misleads(value, top, shown.denominator))
+  expect shown.numerator == nearest(value, honest, shown.denominator)
 
   side = (value.top * shown.denominator - Int(shown.numerator) * value.bottom).sign()
   expect side == side_of(shown.hedge)

@@ -17,15 +17,22 @@ pub proof fn closest_keeps_order(
 ) {
   require is_honest(a, a_top, bottom) and is_closest(a, a_top, bottom)
   require is_honest(b, b_top, bottom) and is_closest(b, b_top, bottom)
-  claim if excess(a, b.numerator, b.denominator) < 0 { a_top <= b_top }
+  require breaks_ties_outward(a, a_top, bottom) and breaks_ties_outward(b, b_top, bottom)
+  claim if excess(a, b.numerator, b.denominator) <= 0 { a_top <= b_top }
 
-  if excess(a, b.numerator, b.denominator) < 0 and a_top > b_top {
+  if excess(a, b.numerator, b.denominator) <= 0 and a_top > b_top {
     stays_on_its_side(b, b_top, bottom)
 
     // Each could have had the other's numerator, so the midpoint of the two lies between them.
     prove is_honest(a, b_top, bottom) and is_honest(b, a_top, bottom)
     prove 2 * a.numerator * bottom >= (a_top + b_top) * a.denominator
     prove 2 * b.numerator * bottom <= (a_top + b_top) * b.denominator
+
+    // So both values are that midpoint, and they'd have broken the tie the same way.
+    prove 2 * a.numerator * bottom == (a_top + b_top) * a.denominator
+    prove 2 * b.numerator * bottom == (a_top + b_top) * b.denominator
+    prove size_of(excess(a, a_top, bottom)) == size_of(excess(a, b_top, bottom))
+    prove size_of(excess(b, a_top, bottom)) == size_of(excess(b, b_top, bottom))
   }
 }
 
