@@ -24,6 +24,20 @@ pub type Approximation {
     :just_over | :well_over => meaning.excess(@value, @numerator, @denominator) > 0
   }
 
+  // It's "less than" or "more than" just when the miss isn't near.
+  claim (@hedge is :well_under | :well_over)
+    == not meaning.is_near(@value, @numerator, @denominator)
+
+  // Someone who takes "nearly" or "about" at its word is never out by over a quarter of the value.
+  // Nor, for a chance, by over a quarter of the chance that it doesn't happen.
+  claim if @hedge is :just_under | :just_over {
+    four_misses = 4 * meaning.size_of(meaning.excess(@value, @numerator, @denominator))
+    four_misses <= meaning.size_of(@value.numerator) * @denominator
+      and if 0 < @value.numerator < @value.denominator {
+        four_misses <= (@value.denominator - @value.numerator) * @denominator
+      }
+  }
+
   // A small chance isn't shown as none, nor a large one as all.
   claim if 0 < @value.numerator < @value.denominator { 0 < @numerator < @denominator }
 

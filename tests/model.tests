@@ -57,14 +57,24 @@ fn check(shown: Approximation, value: Value, limit: Limit, expected: Int?) {
     tops_around(value, shown.denominator).filter(top => not misleads(value, top, shown.denominator))
   expect shown.numerator == nearest(value, honest, shown.denominator)
 
-  side = (value.top * shown.denominator - Int(shown.numerator) * value.bottom).sign()
-  expect side == side_of(shown.hedge)
+  expect shown.hedge == slow_hedge(value, Int(shown.numerator), shown.denominator)
 }
 
-table side_of(hedge: Hedge) -> Int {
-  :just_under or :well_under => -1
-  :exact                     => 0
-  :just_over or :well_over   => 1
+fn slow_hedge(value: Value, top: Int, bottom: Int) -> Hedge {
+  landmarks: List<Int> = if value.top.abs() < value.bottom { [-1, 0, 1] } else { [0] }
+  is_near = landmarks.all(landmark => {
+    5 * gap(value, top, bottom) <= (top - landmark * bottom).abs() * value.bottom
+  })
+
+  hedge_for((value.top * bottom - top * value.bottom).sign(), is_near)
+}
+
+table hedge_for(side: Int, is_near: Bool) -> Hedge {
+  0  | _     => :exact
+  -1 | true  => :just_under
+  -1 | false => :well_under
+  _  | true  => :just_over
+  _  | false => :well_over
 }
 
 test "every small ratio gets the denominator that a slow search finds" {
