@@ -9,7 +9,7 @@ import ./wording { Hedging, Style }
 pub type Hedge = exact | just_under | just_over | well_under | well_over
 
 // The number that's shown is `numerator / denominator`, which includes the whole part and isn't
-// reduced. A decimal's denominator is a power of ten.
+// reduced.
 pub type Approximation {
   pub readonly value: Ratio,
   pub readonly numerator: i128,
@@ -49,6 +49,9 @@ pub type Approximation {
   claim meaning.is_closest(@value, @numerator, @denominator)
   claim meaning.breaks_ties_outward(@value, @numerator, @denominator)
 
+  // A decimal's denominator is a power of ten.
+  claim if @is_decimal { meaning.is_power_of_ten(@denominator) }
+
 Approximation is Equal
 
 // Returns the hedge and the number, as in "just over 2 3/4". A decimal is the same in every style.
@@ -62,6 +65,7 @@ Approximation is Shown {
 
 pub fn over(value: Ratio, denominator: Denominator, is_decimal: Bool) -> Approximation {
   require denominator > 1 or not value.is_partial()
+  proved require if is_decimal { meaning.is_power_of_ten(denominator) }
   claim result.value == value and result.denominator == denominator
   claim result.is_decimal == is_decimal
 

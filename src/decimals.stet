@@ -14,6 +14,7 @@ const in_place_of_exact: Tolerance = :relative(Ratio { numerator: 1, denominator
 
 // Returns the power of ten that all of the values are to be written over.
 pub fn denominator_for(values: [Ratio], tolerance: Tolerance) -> Denominator {
+  claim meaning.is_power_of_ten(result)
   claim result > 1 or not values.any(value => value.is_partial())
   claim if meaning.suits_all(values, tolerance, finest) {
     meaning.suits_all(values, tolerance, result)

@@ -1,6 +1,7 @@
 // Writes a number in digits, or with fraction characters.
 
 import ./approximation { Mixed }
+import ./meaning
 
 // As in "2 3/4", "3/4" or "2".
 pub fn mixed(number: Mixed) -> Text {
@@ -18,8 +19,10 @@ pub fn characters(number: Mixed) -> Text {
   with_whole(number, "", "{top}\u{2044}{bottom}")
 }
 
-// As in "2.75". The denominator has to be a power of ten, and each of its zeros is a place.
+// As in "2.75". Each of the denominator's zeros is a place.
 pub fn decimal(number: Mixed) -> Text {
+  proved require meaning.is_power_of_ten(number.denominator)
+
   places = "{number.denominator}".size - 1
   whole = "{sign(number)}{number.whole}"
   if places == 0 { whole } else { "{whole}.{number.numerator.zero_pad(places)}" }

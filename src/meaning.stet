@@ -69,3 +69,12 @@ pub spec fn is_near(value: Ratio, top: Int, bottom: Int) -> Bool {
         and five_misses <= size_of(top + bottom) * value.denominator
     }
 }
+
+// The denominator of a decimal that has from 0 to 18 places.
+pub spec fn is_power_of_ten(bottom: Int) -> Bool {
+  any places in 0..=18 { bottom == ten_to(places) }
+}
+
+spec fn ten_to(places: Int) -> Int {
+  if places <= 0 { 1 } else { 10 * ten_to(places - 1) }
+}
