@@ -50,6 +50,19 @@ pub fn approximate(
     meaning.is_within(value, tolerance, result.numerator, result.denominator)
   }
 
+  // It has the fewest places that are enough.
+  claim if result.is_decimal {
+    meaning.has_right_places([value], tolerance, result.denominator)
+  }
+
+  spec rough = meaning.a_tenth_of_a_percent()
+
+  // Asking for an exact result never gets one that's over 0.1% out, if 18 places can prevent that.
+  claim if meaning.allows_no_miss(tolerance)
+      and meaning.suits(value, rough, 1_000_000_000_000_000_000) {
+    meaning.is_within(value, rough, result.numerator, result.denominator)
+  }
+
   found = choosing.smallest([value], tolerance, denominators)
   denominator = found else decimals.denominator_for([value], tolerance)
   shown = approximation.over(value, denominator, is_decimal: found is none)
@@ -97,6 +110,23 @@ pub fn approximate_together(
     }
   }
 
+  // They have the fewest places that are enough for all.
+  claim every shown in result {
+    if shown.is_decimal {
+      meaning.has_right_places(values, tolerance, shown.denominator)
+    }
+  }
+
+  spec rough = meaning.a_tenth_of_a_percent()
+
+  // Asking for exact results never gets one that's over 0.1% out, if 18 places can prevent that.
+  claim if meaning.allows_no_miss(tolerance)
+      and meaning.suits_all(values, rough, 1_000_000_000_000_000_000) {
+    every shown in result {
+      meaning.is_within(shown.value, rough, shown.numerator, shown.denominator)
+    }
+  }
+
   // The smaller of two values never looks larger, and equal ones look alike.
   claim every a in result {
     every b in result {
@@ -116,6 +146,14 @@ pub fn approximate_together(
     }
   } by {
     meaning.closest_is_within(shown.value, tolerance, shown.numerator, denominator)
+  }
+
+  prove every shown in all {
+    if meaning.suits(shown.value, rough, denominator) {
+      meaning.is_within(shown.value, rough, shown.numerator, denominator)
+    }
+  } by {
+    meaning.closest_is_within(shown.value, rough, shown.numerator, denominator)
   }
 
   prove every a in all {

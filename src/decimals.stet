@@ -15,9 +15,14 @@ const in_place_of_exact: Tolerance = :relative(Ratio { numerator: 1, denominator
 // Returns the power of ten that all of the values are to be written over.
 pub fn denominator_for(values: [Ratio], tolerance: Tolerance) -> Denominator {
   claim meaning.is_power_of_ten(result)
+  claim meaning.has_right_places(values, tolerance, result)
   claim result > 1 or not values.any(value => value.is_partial())
   claim if meaning.suits_all(values, tolerance, finest) {
     meaning.suits_all(values, tolerance, result)
+  }
+
+  claim if tolerance.is_zero() and meaning.suits_all(values, in_place_of_exact, finest) {
+    meaning.suits_all(values, in_place_of_exact, result)
   }
 
   if shortest(values, tolerance) is some(found) { return found }
@@ -27,6 +32,12 @@ pub fn denominator_for(values: [Ratio], tolerance: Tolerance) -> Denominator {
 
 fn shortest(values: [Ratio], tolerance: Tolerance) -> Denominator? {
   claim if values.all(value => reads_well(value, tolerance, finest)) { result is not none }
+  claim if result is some(found) { meaning.is_enough_places(values, tolerance, found) }
+  claim every other: Denominator {
+    if meaning.is_enough_places(values, tolerance, other) {
+      result is some(found) and found <= other
+    }
+  }
 
   powers_of_ten.first_where(power => values.all(value => reads_well(value, tolerance, power)))
 }
@@ -35,6 +46,7 @@ fn shortest(values: [Ratio], tolerance: Tolerance) -> Denominator? {
 // pushed up to 0.01, even if that's within the tolerance.
 fn reads_well(value: Ratio, tolerance: Tolerance, denominator: Denominator) -> Bool {
   claim if tolerance.is_zero() and meaning.suits(value, tolerance, denominator) { result }
+  claim result == meaning.rounds_well(value, tolerance, denominator)
 
   not is_misleading(value, round(value, denominator).numerator, denominator)
     and fits(value, tolerance, denominator)

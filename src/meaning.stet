@@ -78,3 +78,54 @@ pub spec fn is_power_of_ten(bottom: Int) -> Bool {
 spec fn ten_to(places: Int) -> Int {
   if places <= 0 { 1 } else { 10 * ten_to(places - 1) }
 }
+
+// The value is rounded in the usual way: to the nearest numerator, with a tie going away from zero.
+spec fn is_rounded(value: Ratio, top: Int, bottom: Int) -> Bool {
+  twice = 2 * excess(value, top, bottom)
+  if value.numerator > 0 {
+    -value.denominator <= twice < value.denominator
+  } else {
+    -value.denominator < twice <= value.denominator
+  }
+}
+
+// Rounding in the usual way is within the tolerance, and gives neither none nor all.
+pub spec fn rounds_well(value: Ratio, tolerance: Tolerance, bottom: Int) -> Bool {
+  any top: i128 {
+    is_rounded(value, top, bottom) and is_acceptable(value, tolerance, top, bottom)
+  }
+}
+
+pub spec fn is_enough_places(values: [Ratio], tolerance: Tolerance, bottom: Int) -> Bool {
+  is_power_of_ten(bottom) and every value in values { rounds_well(value, tolerance, bottom) }
+}
+
+// Either these places are enough or there are 18 of them, and no fewer would be enough.
+spec fn is_fewest_places(values: [Ratio], tolerance: Tolerance, bottom: Int) -> Bool {
+  (is_enough_places(values, tolerance, bottom) or bottom == 1_000_000_000_000_000_000)
+    and every other: Denominator {
+      if is_enough_places(values, tolerance, other) { bottom <= other }
+    }
+}
+
+pub spec fn allows_no_miss(tolerance: Tolerance) -> Bool {
+  match tolerance {
+    :exact => true
+    :absolute(margin) | :relative(margin) => margin.numerator == 0
+  }
+}
+
+pub spec fn a_tenth_of_a_percent() -> Tolerance {
+  :relative(Ratio { numerator: 1, denominator: 1000 })
+}
+
+// Decimals have the fewest places that are enough. If they have to be exact and can't be, they have
+// the fewest that are enough for 0.1%.
+pub spec fn has_right_places(values: [Ratio], tolerance: Tolerance, bottom: Int) -> Bool {
+  is_possible = any other: Denominator { is_enough_places(values, tolerance, other) }
+  if allows_no_miss(tolerance) and not is_possible {
+    is_fewest_places(values, a_tenth_of_a_percent(), bottom)
+  } else {
+    is_fewest_places(values, tolerance, bottom)
+  }
+}
