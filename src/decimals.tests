@@ -17,6 +17,11 @@ test "a decimal that can't be exact has about three digits" {
   expect denominator_for([Ratio(1, 3000)], tolerance) == 1_000_000
 }
 
+test "if one of several can't be exact, they all get the places that 0.1% needs" {
+  expect denominator_for([Ratio(1, 1024), Ratio(1, 8)], :exact) == 10_000_000_000
+  expect denominator_for([Ratio(1, 1024), Ratio(1, 3)], :exact) == 1_000_000
+}
+
 test "a decimal stops at 18 places" {
   expect denominator_for([Ratio(1, 3)], :absolute(Ratio(1, Int.max_value()))) == finest
   expect denominator_for([Ratio(1, Int.max_value())], each(one_percent, Tolerance.exact)) == finest

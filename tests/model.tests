@@ -45,13 +45,34 @@ fn slow_smallest(values: [Value], limit: Limit, allowed: [Int]) -> Int? {
   allowed.sorted().first_where(bottom => values.all(value => any_would_do(value, limit, bottom)))
 }
 
-fn check(shown: Approximation, value: Value, limit: Limit, expected: Int?) {
-  expect shown.is_decimal == (expected is none)
-  if expected is some(bottom) { expect shown.denominator == bottom }
-  if shown.is_decimal { expect "{shown.denominator}".trim_chars("0") == "1" }
-  if expected is not none or limit.thousandths > 0 {
-    expect would_do(value, limit, Int(shown.numerator), shown.denominator)
+// Five places are enough for these values, if any number is: 1/32 needs the most.
+fn slow_decimal(values: [Value], limit: Limit) -> Int? {
+  [1, 10, 100, 1000, 10_000, 100_000].first_where(bottom => values.all(value => {
+    would_do(value, limit, nearest(value, tops_around(value, bottom), bottom), bottom)
+  }))
+}
+
+// `limit` is the one that the result keeps to, which is 0.1% if it should be exact and can't be.
+data Choice { bottom: Int, is_decimal: Bool, limit: Limit }
+
+fn slow_choice(values: [Value], limit: Limit, allowed: [Int]) -> Choice {
+  if slow_smallest(values, limit, allowed) is some(bottom) {
+    return Choice { bottom, is_decimal: false, limit }
   }
+
+  if slow_decimal(values, limit) is some(bottom) {
+    return Choice { bottom, is_decimal: true, limit }
+  }
+
+  expect limit.thousandths == 0
+  rough = Limit { thousandths: 1, is_relative: true }
+  bottom = slow_decimal(values, rough) else panic("five places aren't enough")
+  Choice { bottom, is_decimal: true, limit: rough }
+}
+
+fn check(shown: Approximation, value: Value, expected: Choice) {
+  expect (shown.denominator, shown.is_decimal) == (expected.bottom, expected.is_decimal)
+  expect would_do(value, expected.limit, Int(shown.numerator), shown.denominator)
 
   honest =
     tops_around(value, shown.denominator).filter(top => not misleads(value, top, shown.denominator))
@@ -85,7 +106,7 @@ test "every small ratio gets the denominator that a slow search finds" {
     for top in -60..=60 {
       value = Value { top, bottom }
       shown = fractions.approximate(Ratio(top, bottom), limit.tolerance(), :up_to(largest))
-      check(shown, value, limit, slow_smallest([value], limit, allowed))
+      check(shown, value, slow_choice([value], limit, allowed))
     }
   }
 }
@@ -93,9 +114,9 @@ test "every small ratio gets the denominator that a slow search finds" {
 fn check_together(values: [Value], limit: Limit, denominators: Denominators, allowed: [Int]) {
   ratios = values.map(value => Ratio { numerator: value.top, denominator: value.bottom })
   all = fractions.approximate_together(ratios, limit.tolerance(), denominators)
-  expected = slow_smallest(values, limit, allowed)
+  expected = slow_choice(values, limit, allowed)
   expect all.size == values.size
-  for at, shown in all { check(shown, values[at], limit, expected) }
+  for at, shown in all { check(shown, values[at], expected) }
   if ratios is [ratio] {
     expect fractions.approximate(ratio, limit.tolerance(), denominators) == all[0]
   }
@@ -112,4 +133,20 @@ test "so do several, up to a largest denominator" (
 test "so do several, from a list" (values: List<Value>, limit: Limit, listed: List<Bottom>) {
   denominators: Denominators = :one_of(listed.map(bottom => Denominator(bottom)))
   check_together(values, limit, denominators, listed.map(bottom => Int(bottom)))
+}
+
+// Generated lists are seldom short enough, or their tolerance tight enough, to reach every case.
+test "so does every small pair, as fractions and as decimals" {
+  limit = Limit { thousandths: each(0, 1, 50, 300), is_relative: each(false, true) }
+  largest = each(1, 12)
+  var values = List<Value>()
+  for top in [-5, -1, 0, 1, 2, 7, 39, 60] {
+    for bottom in [1, 3, 4, 8, 32, 39, 40] { values.push(Value { top, bottom }) }
+  }
+
+  for a in values {
+    for b in values {
+      check_together([a, b], limit, :up_to(largest), List.filled_by(largest, at => at + 1))
+    }
+  }
 }
