@@ -1,29 +1,32 @@
 // Reads each text back as a person would, and checks that it tells the truth about the value.
 
 import big { Integer }
-import fractions { Approximation, Denominators, Ratio, Style, Tolerance }
+import fractions { Approximation, Denominators, Hedging, Ratio, Style, Tolerance }
 import unicode
 
-// `side` is 1 if the text says that the value is larger than the number, and -1 if smaller.
-data Reading { side: Int, top: i128, bottom: i128 }
+// `side` is 1 if the words say that the value is larger than the number, -1 if smaller, and 0 if
+// they don't say. A text with no hedge is read as `plain`.
+table Phrase | words: Str    | side: Int | is_near: Bool | is_for_negatives: Bool {
+  nearly     | "nearly "     | -1        | true          | false
+  just_over  | "just over "  | 1         | true          | false
+  less_than  | "less than "  | -1        | false         | false
+  more_than  | "more than "  | 1         | false         | false
+  just_below | "just below " | -1        | true          | true
+  just_above | "just above " | 1         | true          | true
+  below      | "below "      | -1        | false         | true
+  above      | "above "      | 1         | false         | true
+  about      | "about "      | 0         | true          | false
+  plain      | ""            | 0         | true          | false
+}
 
-const hedges: List<(Text, Int)> = [
-  ("nearly ", -1),
-  ("less than ", -1),
-  ("just below ", -1),
-  ("below ", -1),
-  ("just over ", 1),
-  ("more than ", 1),
-  ("just above ", 1),
-  ("above ", 1),
-]
+data Reading { phrase: Phrase, top: i128, bottom: i128 }
 
 fn read_text(text: Str) -> Reading {
-  (hedge, side) = hedges.first_where(((words, _)) => text.starts_with(words)) else ("", 0)
-  signed = text.trim_prefix(hedge)
+  phrase = Phrase.all.first_where(each => text.starts_with(each.words)) else Phrase.plain
+  signed = text.trim_prefix(phrase.words)
   unsigned = signed.trim_prefix("-").trim_prefix("minus ")
   (top, bottom) = read_number(unsigned)
-  Reading { side, top: if unsigned == signed { top } else { -top }, bottom }
+  Reading { phrase, top: if unsigned == signed { top } else { -top }, bottom }
 }
 
 fn read_number(text: Str) -> (i128, i128) {
@@ -84,18 +87,47 @@ fn compare(top: i128, bottom: i128, other_top: i128, other_bottom: i128) -> Int 
   left.compare(Integer.from_i128(other_top).mul(Integer.from_i128(bottom)))
 }
 
-fn check(shown: Approximation) {
-  Ratio { numerator, denominator } = shown.value
-  for style in Style.all {
-    Reading { side, top, bottom } = read_text(shown.write(style))
-    expect compare(top, bottom, shown.numerator, shown.denominator) == 0
-    expect top % bottom == 0 or bottom == shown.denominator
-    expect side == compare(numerator, denominator, top, bottom)
-    if 0 < numerator < denominator { expect 0 < top < bottom }
+fn is_near(value: Ratio, top: i128, bottom: i128) -> Bool {
+  // The miss and each distance are multiplied by both denominators.
+  scale = Integer.from_i128(value.denominator)
+  number = Integer.from_i128(top).mul(scale)
+  miss = Integer.from_i128(value.numerator * bottom).sub(number).abs()
+  is_small = -value.denominator < value.numerator < value.denominator
+  landmarks: List<i128> = if is_small { [-1, 0, 1] } else { [0] }
+  landmarks.all(landmark => {
+    distance = Integer.from_i128(top - landmark * bottom).mul(scale).abs()
+    miss.mul(Integer.from_i128(5)).compare(distance) <= 0
+  })
+}
+
+fn check_hedge(reading: Reading, value: Ratio, hedging: Hedging) {
+  Reading { phrase, top, bottom } = reading
+  side = compare(value.numerator, value.denominator, top, bottom)
+  expect phrase.is_near == is_near(value, top, bottom)
+  if side == 0 {
+    expect phrase == :plain
+  } else if hedging == :about and phrase.is_near {
+    expect phrase == :about
+  } else {
+    expect phrase.side == side and phrase.is_for_negatives == (top < 0)
   }
 }
 
-test "any text says the number that was chosen, and the side that the value is on" (
+fn check(shown: Approximation) {
+  Ratio { numerator, denominator } = shown.value
+  for style in Style.all {
+    for hedging in Hedging.all {
+      reading = read_text(shown.write(style, hedging))
+      Reading { top, bottom, .. } = reading
+      expect compare(top, bottom, shown.numerator, shown.denominator) == 0
+      expect top % bottom == 0 or bottom == shown.denominator
+      if 0 < numerator < denominator { expect 0 < top < bottom }
+      check_hedge(reading, shown.value, hedging)
+    }
+  }
+}
+
+test "any text says the number that was chosen, the side that the value is on, and how far" (
   value: Ratio,
   tolerance: Tolerance,
   denominators: Denominators,
@@ -111,6 +143,13 @@ test "so does the text of each number that has words, and of the first that don'
         check(fractions.approximate(value, :exact, :one_of([denominator])))
       }
     }
+  }
+}
+
+test "so does the text of each miss, on both sides of the line between near and far" {
+  denominators = each(Denominators.one_of([]), :one_of([1, 2]), :one_of([4]), :one_of([10]))
+  for two_hundredths in -500..=500 {
+    check(fractions.approximate(Ratio(two_hundredths, 200), :absolute(Ratio(1, 1)), denominators))
   }
 }
 
