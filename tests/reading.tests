@@ -51,6 +51,7 @@ fn read_number(text: Str) -> (i128, i128) {
     (_, (top, some(bottom))) => (count(top), count(bottom))
     ((top, some(part)), _) => {
       expect part.ends_with("s") == (count(top) > 1)
+      if top == "a" or top == "an" { expect (top == "an") == "aeiou".has(part[0]) }
       (count(top), count(part.trim_suffix("s")))
     }
     else => (count(text), 1)
@@ -113,9 +114,39 @@ fn check_hedge(reading: Reading, value: Ratio, hedging: Hedging) {
   }
 }
 
+fn has_digits(text: Str) -> Bool { text.bytes.any(byte => byte.is_digit()) }
+
+// The reader takes any style, so this checks that the text is in the one that was asked for.
+fn check_style(shown: Approximation, style: Style) {
+  text = shown.write(style)
+  if shown.is_decimal {
+    expect text == shown.write(:mixed) and read_text(text).bottom == shown.denominator
+    expect text.contains(".") == (shown.denominator > 1) and not text.contains("/")
+    return
+  }
+
+  Ratio { numerator, denominator } = shown.value
+  has_fraction = shown.numerator % shown.denominator != 0
+  is_long =
+    shown.numerator.abs() / shown.denominator >= 100 or (has_fraction and shown.denominator >= 100)
+
+  match style {
+    :mixed => expect has_digits(text) and text.contains("/") == has_fraction
+    :characters => expect text.is_ascii() != has_fraction
+    :words if is_long => expect text == shown.write(:mixed)
+    :words => expect not has_digits(text)
+    :chance if numerator == 0 => expect text == "none"
+    :chance if numerator == denominator => expect text == "all"
+    :chance if 0 < numerator < denominator =>
+      expect text.contains(" in ") and has_digits(text) == is_long
+    :chance => expect text == shown.write(:words)
+  }
+}
+
 fn check(shown: Approximation) {
   Ratio { numerator, denominator } = shown.value
   for style in Style.all {
+    check_style(shown, style)
     for hedging in Hedging.all {
       reading = read_text(shown.write(style, hedging))
       Reading { top, bottom, .. } = reading
