@@ -2,7 +2,7 @@
 
 pub module
 
-must only panic explicitly
+must not panic
 
 import ./src/approximation
 import ./src/decimals
@@ -30,6 +30,7 @@ pub fn approximate(
   tolerance: Tolerance,
   denominators: Denominators,
 ) -> Approximation {
+  claim terminates
   claim result.value == value
 
   // A fraction has an allowed denominator, and is within the tolerance.
@@ -81,6 +82,7 @@ pub fn approximate_together(
   tolerance: Tolerance,
   denominators: Denominators,
 ) -> List<Approximation> {
+  claim terminates
   claim result.size == values.size and every at, shown in result { shown.value == values[at] }
 
   // They share one denominator, and either all are decimals or none is.

@@ -56,6 +56,8 @@ Approximation is Equal
 
 // Returns the hedge and the number, as in "just over 2 3/4". A decimal is the same in every style.
 pub fn Approximation.write(self, style: Style, hedging: Hedging = :directed) -> Text {
+  claim terminates
+
   wording.write(self, style, hedging)
 }
 

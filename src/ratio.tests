@@ -15,3 +15,8 @@ test "a relative tolerance is a share of the value, and an absolute one isn't" {
   expect allowance(value, :relative(Ratio(1, 10))) == Allowance { size: 3, parts: 10 }
   expect allowance(value, :exact).size == 0
 }
+
+test "a failure says what's wrong with the ratio" {
+  expect "{RatioError.zero_denominator}" == "a ratio's denominator can't be 0"
+  expect "{RatioError.too_large}".starts_with("the ratio doesn't fit in 64 bits")
+}

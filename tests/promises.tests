@@ -1,0 +1,41 @@
+// What README.md tells a user, apart from its example, which test/readme.sh runs.
+
+import fractions { Denominators, Ratio, Style, Tolerance }
+import sim
+import tasks
+
+fn in_every_style(value: Ratio) -> List<Text> {
+  shown = fractions.approximate(value, :exact, :up_to(12))
+  Style.all.map(style => shown.write(style))
+}
+
+test "the table of styles" {
+  expect in_every_style(Ratio(2, 3)) == ["2/3", "⅔", "two thirds", "two in three"]
+  expect in_every_style(Ratio(11, 4))
+    == ["2 3/4", "2¾", "two and three quarters", "two and three quarters"]
+  expect in_every_style(Ratio(5, 12)) == ["5/12", "⁵\u{2044}₁₂", "five twelfths", "five in twelve"]
+}
+
+test "the smallest denominator wins, even if a larger one is exact" {
+  shown = fractions.approximate(Ratio(1, 1000), :relative(Ratio(5, 100)), :up_to(1000))
+  expect shown.write(:chance) == "nearly 1 in 953"
+}
+
+fn third_within(percent: Int, is_relative: Bool, denominator: Int, is_listed: Bool) -> Text {
+  margin = Ratio { numerator: percent, denominator: 100 }
+  tolerance: Tolerance = if is_relative { :relative(margin) } else { :absolute(margin) }
+  denominators: Denominators = if is_listed { :one_of([denominator]) } else { :up_to(denominator) }
+  "{fractions.approximate(Ratio { numerator: 1, denominator: 3 }, tolerance, denominators)}"
+}
+
+test "a negative tolerance panics, and so does a denominator below 1" {
+  sim.allow_panics(1)
+  is_relative = each(false, true)
+  is_listed = each(false, true)
+  expect third_within(0, is_relative, 3, is_listed) == "1/3"
+
+  (percent, denominator) = each((-1, 3), (0, 0), (0, -3))
+  expect tasks.isolated(
+    () => third_within(percent, is_relative, denominator, is_listed)
+  ) fails tasks.StopReport { reason: :panic, .. }
+}
