@@ -46,6 +46,7 @@ test "a number that's too long for words is left in digits" {
   expect exactly(-201, 2, :words) == "-100 1/2"
   expect exactly(3, 100, :chance) == "3 in 100"
   expect exactly(1, 25_000, :chance) == "1 in 25,000"
+  expect exactly(24_999, 25_000, :chance) == "24,999 in 25,000"
 }
 
 test "chances" {
