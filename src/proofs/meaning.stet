@@ -23,16 +23,16 @@ pub proof fn closest_keeps_order(
   if excess(a, b.numerator, b.denominator) <= 0 and a_top > b_top {
     stays_on_its_side(b, b_top, bottom)
 
-    // Each could have had the other's numerator, so the midpoint of the two lies between them.
+    // Each could have had the other's numerator.
     prove is_honest(a, b_top, bottom) and is_honest(b, a_top, bottom)
+
+    // So `a` is at least the midpoint of the two fractions, and `b` is at most that.
     prove 2 * a.numerator * bottom >= (a_top + b_top) * a.denominator
     prove 2 * b.numerator * bottom <= (a_top + b_top) * b.denominator
 
     // So both values are that midpoint, and they'd have broken the tie the same way.
     prove 2 * a.numerator * bottom == (a_top + b_top) * a.denominator
     prove 2 * b.numerator * bottom == (a_top + b_top) * b.denominator
-    prove size_of(excess(a, a_top, bottom)) == size_of(excess(a, b_top, bottom))
-    prove size_of(excess(b, a_top, bottom)) == size_of(excess(b, b_top, bottom))
   }
 }
 
