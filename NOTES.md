@@ -13,20 +13,18 @@
 2. No smaller denominator that I allowed would have done, and I only get a decimal if none would.
 3. A result is hedged exactly when it's inexact, and the hedge never points the wrong way.
 4. A small chance never reads as none, nor a large one as all, whatever the tolerance.
-5. Values that I compare share one denominator, and the smaller never looks larger.
+5. Values that I compare share one denominator, the smaller never looks larger, and equal ones look
+   alike.
 6. The text says the number that was chosen, in every style.
+7. A far miss never reads as "nearly" or "about".
+8. A decimal has the fewest places that will do.
 
 ## Other rules
 - A fraction at the very edge of the tolerance is within it.
-- Over the chosen denominator, the nearest numerator is used, and a tie goes away from zero.
 - A fraction isn't reduced: 1/2 with only tenths allowed is 5/10. A whole number has no fraction.
-- A value between -1 and 0 is never shown as either, just as one between 0 and 1 isn't.
-- A miss is near if it's at most a fifth of the distance from the number shown to 0, or for a value
-  between -1 and 1, to the closest of -1, 0 and 1.
-- A decimal has the fewest places at which ordinary rounding is within the tolerance and gives
-  neither none nor all. It has at most 18, and is hedged like a fraction.
-- If the tolerance is 0 and no such decimal is exact, it's written to within 0.1% of the value.
+- A decimal is hedged like a fraction. If 18 places aren't enough, it can be outside the tolerance.
 - A decimal looks the same in every style. If one of several values needs one, they all get one.
 - Words are English, and are only used if each part of the number is below 100. Otherwise it's all
   in digits, as in "3/100" or "3 in 1,000".
-- As a chance, exactly 0 is "none" and exactly 1 is "all". A value outside those is written in words.
+- As a chance, exactly 0 is "none" and exactly 1 is "all", unless it's a decimal. A value outside
+  those is written in words.

@@ -67,17 +67,39 @@ million tries a second, so limit that number if it comes from outside.
 ## What's proved
 These hold for every input, for one value or several:
 - A fraction has an allowed denominator, and is within the tolerance.
-- No smaller allowed denominator is within the tolerance, leaving aside fractions that the fourth
-  rule forbids. You only get a decimal if no allowed denominator is.
+- A value between 0 and 1 is shown as a number between them, and so is one between -1 and 0. Only 0
+  is shown as 0, and the sign is never wrong.
+- Among the fractions that this leaves, no smaller allowed denominator is within the tolerance, and
+  you only get a decimal if no allowed denominator is. The numerator is the nearest one, and a tie
+  goes away from zero.
 - A result's `hedge` is `:exact` just when it's exact, and otherwise names the value's true side.
-- A value between 0 and 1 is shown as a number between them. Only 0 is shown as 0, and the sign is
-  never wrong.
-- A decimal is within the tolerance too, whenever 18 places are enough for every value.
-- Several values come back in order, over one denominator, and a smaller one never gets a larger
-  numerator.
+- A miss is near just when it's at most a fifth of the distance from the number shown to 0, and for
+  a value between -1 and 1, to each of those too. So a near miss is never out by over a quarter of
+  the value, or of the chance that it doesn't happen.
+- A decimal's denominator is a power of ten. It has the fewest places at which ordinary rounding is
+  within the tolerance for every value, and gives neither none nor all. If the tolerance is 0 and
+  the decimals can't all be exact, 0.1% of each value stands in for it. If no number of places up to
+  18 will do, it has 18.
+- A decimal is within the tolerance too, or within that 0.1%, whenever 18 places are enough for
+  every value.
+- Several values come back in order, over one denominator. A smaller one never gets a larger
+  numerator, and equal ones get the same.
 - `split()` adds back up to the number that's shown.
+- `Ratio(a, b)` equals a divided by b, and only fails in the two cases above.
+- `approximate`, `approximate_together` and `write` always end, and don't panic. That doesn't say
+  how soon they end.
 
-The proofs are about a result's fields. **Turning those into text is only tested,** by reading each
-style back and comparing it with the value. So are the line between a near miss and a far one, and
-that a decimal's denominator is the right power of ten. The choice of fraction is also tested
-against a slow search.
+**Checked at run time:** that a tolerance isn't negative and a denominator is at least 1, where your
+code makes them.
+
+## What's only tested
+The proofs stop at a result's fields. **Turning those into text is only tested.**
+- tests/reading.tests reads back each style, with and without `:about`. It checks the number, a
+  decimal's places, the style, the side that the hedge names, and whether it calls the miss near.
+- tests/model.tests compares the fields with a slow search on small values, in case a claim is
+  worded wrongly.
+- test/readme.sh adds the package to a new project with `stet add`, and runs the example above.
+
+The speeds above were measured by hand. The tests only show that some huge searches finish.
+
+To check a change, run `stet prove --thorough`, and then `stet test --thorough --scripts`.
