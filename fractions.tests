@@ -26,6 +26,14 @@ test "none and all are passed over, though they're within the tolerance" {
   expect parts(approximate(Ratio(1001, 1000), one_percent, denominators)) == (1, 1, :just_over)
 }
 
+test "a negative value isn't a chance, so it can be shown as -1 or 0" {
+  denominators = each(Denominators.up_to(10), Denominators.up_to(100), Denominators.one_of([2, 1]))
+  expect "{approximate(Ratio(-999, 1000), one_percent, denominators)}" == "just above -1"
+  expect "{approximate(Ratio(-1, 1000), one_percent, denominators)}" == "less than 0"
+  expect together([Ratio(-999, 1000), Ratio(1, 2)], one_percent, denominators)
+    == ["just above -1", "1/2"]
+}
+
 const a_half: Tolerance = :absolute(Ratio { numerator: 1, denominator: 2 })
 
 test "a tie goes away from zero, unless that would read as all" {
