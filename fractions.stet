@@ -46,6 +46,17 @@ pub fn approximate(
     }
   }
 
+  // Only a value that could be a chance ever passes over a fraction that's within the tolerance.
+  claim every other: Denominator {
+    every top: i128 {
+      if choosing.allows(denominators, other)
+          and meaning.is_within(value, tolerance, top, other)
+          and (result.is_decimal or other < result.denominator) {
+        0 < value.numerator < value.denominator
+      }
+    }
+  }
+
   // A decimal is within the tolerance too, if 18 places are enough for that.
   claim if meaning.suits(value, tolerance, 1_000_000_000_000_000_000) {
     meaning.is_within(value, tolerance, result.numerator, result.denominator)

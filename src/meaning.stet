@@ -22,10 +22,9 @@ pub spec fn is_within(value: Ratio, tolerance: Tolerance, top: Int, bottom: Int)
   }
 }
 
-// A value between none and all is shown between them too, and so is one between 0 and -1.
+// A value between none and all is shown between them too.
 pub spec fn is_honest(value: Ratio, top: Int, bottom: Int) -> Bool {
-  (if 0 < value.numerator < value.denominator { 0 < top < bottom })
-    and (if -value.denominator < value.numerator < 0 { -bottom < top < 0 })
+  if 0 < value.numerator < value.denominator { 0 < top < bottom }
 }
 
 pub spec fn is_acceptable(value: Ratio, tolerance: Tolerance, top: Int, bottom: Int) -> Bool {

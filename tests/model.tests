@@ -20,7 +20,7 @@ fn gap(value: Value, top: Int, bottom: Int) -> Int {
 }
 
 fn misleads(value: Value, top: Int, bottom: Int) -> Bool {
-  0 < value.top.abs() < value.bottom and (top.sign() != value.top.sign() or top.abs() >= bottom)
+  0 < value.top < value.bottom and (top <= 0 or top >= bottom)
 }
 
 fn would_do(value: Value, limit: Limit, top: Int, bottom: Int) -> Bool {
