@@ -67,15 +67,15 @@ million tries a second, so limit that number if it comes from outside.
 ## What's proved
 These hold for every input, for one value or several:
 - A fraction has an allowed denominator, and is within the tolerance.
-- A value between 0 and 1 is shown as a number between them, and so is one between -1 and 0. Only 0
-  is shown as 0, and the sign is never wrong.
+- A value between 0 and 1 is shown as a number between them.
 - Among the fractions that this leaves, no smaller allowed denominator is within the tolerance, and
   you only get a decimal if no allowed denominator is. The numerator is the nearest one, and a tie
   goes away from zero.
+- The sign is never wrong or lost. A negative value that's shown as 0 has the hedge for much less.
 - A result's `hedge` is `:exact` just when it's exact, and otherwise names the value's true side.
 - A miss is near just when it's at most a fifth of the distance from the number shown to 0, and for
-  a value between -1 and 1, to each of those too. So a near miss is never out by over a quarter of
-  the value, or of the chance that it doesn't happen.
+  a value between 0 and 1, to 1 too. So a near miss is never out by over a quarter of the value, or
+  of the chance that it doesn't happen.
 - A decimal's denominator is a power of ten. It has the fewest places at which ordinary rounding is
   within the tolerance for every value, and gives neither none nor all. If the tolerance is 0 and
   the decimals can't all be exact, 0.1% of each value stands in for it. If no number of places up to

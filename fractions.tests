@@ -43,7 +43,7 @@ test "a tie goes away from zero, unless that would read as all" {
     (Ratio(sign * 5, 8), 4, 3),
     (Ratio(sign * 5, 2), 1, 3),
     (Ratio(sign * 1, 8), 4, 1),
-    (Ratio(sign * 7, 8), 4, 3),
+    (Ratio(sign * 7, 8), 4, if sign > 0 { 3 } else { 4 }),
     (Ratio(sign * 9, 8), 4, 5),
   )
 

@@ -41,8 +41,9 @@ pub type Approximation {
   // A small chance isn't shown as none, nor a large one as all.
   claim if 0 < @value.numerator < @value.denominator { 0 < @numerator < @denominator }
 
-  // Nothing but 0 is shown as 0, and the sign is never wrong.
-  claim (@numerator > 0) == (@value.numerator > 0) and (@numerator < 0) == (@value.numerator < 0)
+  // The sign is never wrong or lost. A negative value that's shown as 0 is "less than 0".
+  claim (@value.numerator > 0) == (@numerator > 0)
+  claim (@value.numerator < 0) == (@numerator < 0 or (@numerator == 0 and @hedge == :well_under))
 
   // Apart from that, it's the closest that its denominator can come, and a tie goes away from zero.
   claim meaning.is_honest(@value, @numerator, @denominator)

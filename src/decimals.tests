@@ -8,7 +8,8 @@ test "a decimal has the fewest places that are within the tolerance" {
 }
 
 test "a decimal has enough places to tell it from none and from all" {
-  expect denominator_for([Ratio(each(1, -1, 9999, -9999), 10_000)], one_percent) == 10_000
+  expect denominator_for([Ratio(each(1, 9999), 10_000)], one_percent) == 10_000
+  expect denominator_for([Ratio(each(-1, -9999), 10_000)], one_percent) == 1
 }
 
 test "a decimal that can't be exact has about three digits" {

@@ -58,14 +58,13 @@ pub spec fn breaks_ties_outward(value: Ratio, top: Int, bottom: Int) -> Bool {
   }
 }
 
-// The miss is at most a fifth of the distance from the fraction to 0, and for a value between -1
-// and 1, to each of those too.
+// The miss is at most a fifth of the distance from the fraction to 0, and for a value between 0
+// and 1, to 1 too.
 pub spec fn is_near(value: Ratio, top: Int, bottom: Int) -> Bool {
   five_misses = 5 * size_of(excess(value, top, bottom))
   five_misses <= size_of(top) * value.denominator
-    and if size_of(value.numerator) < value.denominator {
+    and if 0 < value.numerator < value.denominator {
       five_misses <= size_of(top - bottom) * value.denominator
-        and five_misses <= size_of(top + bottom) * value.denominator
     }
 }
 

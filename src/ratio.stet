@@ -31,10 +31,8 @@ pub fn Ratio.new(numerator: Int, denominator: Int) -> Ratio fails RatioError {
   Ratio { numerator: -numerator, denominator: -denominator }
 }
 
-// Whether the ratio's size is more than none and less than all, whatever its sign.
-pub fn Ratio.is_partial(self) -> Bool {
-  @numerator != 0 and -@denominator < @numerator < @denominator
-}
+// Whether the ratio is more than none and less than all.
+pub fn Ratio.is_partial(self) -> Bool { 0 < @numerator < @denominator }
 
 pub type Margin = Ratio where it.numerator >= 0
 

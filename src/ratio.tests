@@ -6,7 +6,8 @@ expect Ratio(1, 0) fails :zero_denominator
 expect Ratio(Int.min_value(), -1) fails :too_large
 expect Ratio(1, Int.min_value()) fails :too_large
 
-expect Ratio(1, 1000).is_partial() and Ratio(-999, 1000).is_partial()
+expect Ratio(1, 1000).is_partial() and Ratio(999, 1000).is_partial()
+expect not Ratio(each(-1, -999), 1000).is_partial()
 expect not Ratio(each(-8, -7, 0, 7, 8), 7).is_partial()
 
 test "a relative tolerance is a share of the value, and an absolute one isn't" {

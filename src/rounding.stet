@@ -27,7 +27,7 @@ pub fn round(value: Ratio, denominator: Denominator) -> Rounding {
 
 // Whether this numerator would make a partial value read as none or as all.
 pub fn is_misleading(value: Ratio, numerator: i128, denominator: Denominator) -> Bool {
-  value.is_partial() and (numerator == 0 or numerator == denominator or numerator == -denominator)
+  value.is_partial() and (numerator == 0 or numerator == denominator)
 }
 
 // Returns the nearest numerator that isn't misleading. A partial value has none over 1.

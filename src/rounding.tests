@@ -3,11 +3,16 @@ expect round(Ratio(3, 8), 4).numerator == 2
 expect round(Ratio(-3, 8), 4).numerator == -2
 
 test "a partial value is never rounded to none or to all" {
-  sign = each(1, -1)
-  expect round_honestly(Ratio(sign, 1000), 10).numerator == sign
-  expect round_honestly(Ratio(sign * 999, 1000), 10).numerator == sign * 9
-  expect round_honestly(Ratio(sign * 1001, 1000), 10).numerator == sign * 10
-  expect not fits(Ratio(sign, 1000), :absolute(Ratio(5, 1)), 1)
+  expect round_honestly(Ratio(1, 1000), 10).numerator == 1
+  expect round_honestly(Ratio(999, 1000), 10).numerator == 9
+  expect round_honestly(Ratio(1001, 1000), 10).numerator == 10
+  expect not fits(Ratio(1, 1000), :absolute(Ratio(5, 1)), 1)
+}
+
+test "a negative value is rounded in the usual way" {
+  expect round_honestly(Ratio(-1, 1000), 10).numerator == 0
+  expect round_honestly(Ratio(each(-999, -1001), 1000), 10).numerator == -10
+  expect fits(Ratio(-1, 1000), :absolute(Ratio(5, 1)), 1)
 }
 
 test "a fraction at the very edge of the tolerance fits" {

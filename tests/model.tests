@@ -82,7 +82,7 @@ fn check(shown: Approximation, value: Value, expected: Choice) {
 }
 
 fn slow_hedge(value: Value, top: Int, bottom: Int) -> Hedge {
-  landmarks: List<Int> = if value.top.abs() < value.bottom { [-1, 0, 1] } else { [0] }
+  landmarks: List<Int> = if 0 < value.top < value.bottom { [0, 1] } else { [0] }
   is_near = landmarks.all(landmark => {
     5 * gap(value, top, bottom) <= (top - landmark * bottom).abs() * value.bottom
   })

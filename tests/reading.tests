@@ -93,8 +93,7 @@ fn is_near(value: Ratio, top: i128, bottom: i128) -> Bool {
   scale = Integer.from_i128(value.denominator)
   number = Integer.from_i128(top).mul(scale)
   miss = Integer.from_i128(value.numerator * bottom).sub(number).abs()
-  is_small = -value.denominator < value.numerator < value.denominator
-  landmarks: List<i128> = if is_small { [-1, 0, 1] } else { [0] }
+  landmarks: List<i128> = if 0 < value.numerator < value.denominator { [0, 1] } else { [0] }
   landmarks.all(landmark => {
     distance = Integer.from_i128(top - landmark * bottom).mul(scale).abs()
     miss.mul(Integer.from_i128(5)).compare(distance) <= 0

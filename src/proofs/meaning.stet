@@ -36,16 +36,15 @@ pub proof fn closest_keeps_order(
   }
 }
 
-// Rounding never carries a value across -1, 0 or 1.
+// Rounding never carries a value across 0 or 1.
 proof fn stays_on_its_side(value: Ratio, top: i128, bottom: Denominator) {
   require is_honest(value, top, bottom) and is_closest(value, top, bottom)
   claim if value.numerator >= value.denominator { top >= bottom }
-  claim if value.numerator <= -value.denominator { top <= -bottom }
-  claim if value.numerator == 0 { top == 0 }
+  claim if value.numerator <= 0 { top <= 0 }
 
   if value.numerator >= value.denominator {
     prove size_of(excess(value, top, bottom)) <= size_of(excess(value, bottom, bottom))
-  } else if value.numerator <= -value.denominator {
-    prove size_of(excess(value, top, bottom)) <= size_of(excess(value, -bottom, bottom))
+  } else if value.numerator <= 0 {
+    prove size_of(excess(value, top, bottom)) <= size_of(excess(value, 0, bottom))
   }
 }
