@@ -105,3 +105,9 @@ test "exact values get their least common denominator at once, however large" {
     == 1_000_000_007 * 998_244_353
   expect approximate_together(primes + [Ratio(1, 11)], tolerance, any_at_all)[0].is_decimal
 }
+
+test "two lotteries' odds get their denominator at once" {
+  odds = [Ratio(1, 292_201_338), Ratio(1, 302_575_350)]
+  expect together(odds, :relative(Ratio(1, 100)), :up_to(1_000_000_000_000))
+    == ["nearly 19/5496856854", "just over 18/5496856854"]
+}
