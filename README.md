@@ -60,9 +60,10 @@ denominator wins even if a larger one is exact, so 1/1000 within 5% is otherwise
 To word a result yourself, read its `numerator`, `denominator`, `hedge` and `is_decimal`, or call
 `split()` for its sign, whole part and proper fraction.
 
-One value takes under a microsecond with `:up_to`, however large the numbers are. Several values
-with `:up_to` and a tolerance above 0 may try every denominator up to your largest, at about 50
-million tries a second, so limit that number if it comes from outside.
+One value takes about a microsecond at most with `:up_to`, however large the numbers are. Several
+values are quick with a tolerance of 0, or of 0.1% or more, however small they are. With a far finer
+one, they may try every denominator up to your largest, at about 50 million tries a second: three
+values within a trillionth can take 15 seconds. So if both come from outside, limit one of them.
 
 ## What's proved
 These hold for every input, for one value or several:

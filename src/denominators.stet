@@ -4,7 +4,7 @@ part proofs/denominators
 
 import ./meaning
 import ./ratio { Allowance, Denominator, Ratio, Tolerance, allowance }
-import ./rounding { all_fit, fits }
+import ./rounding { all_fit, fits, round, round_honestly }
 import ./search { Interval, simplest_in }
 
 // The denominators that a result may have. A list can be in any order.
@@ -49,14 +49,76 @@ spec fn is_smallest(
 fn smallest_up_to(values: [Ratio], tolerance: Tolerance, largest: Denominator) -> Denominator? {
   claim is_smallest(result, values, tolerance, :up_to(largest))
 
-  var first: Denominator = 1
-  for value in values { first = max(first, smallest_alone(value, tolerance)) }
-
-  for denominator in first..=largest {
-    if all_fit(values, tolerance, denominator) { return denominator }
+  var denominator: Denominator = 1
+  for value in values {
+    denominator = max(denominator, smallest_alone(value, tolerance))
   }
 
-  none
+  if denominator > largest { return none }
+
+  loop {
+    invariant denominator <= largest
+    invariant every other: Denominator {
+      if meaning.suits_all(values, tolerance, other) { denominator <= other }
+    }
+
+    decreases largest - denominator
+
+    misfit =
+      values.first_where(value => not fits(value, tolerance, denominator)) else return denominator
+    step = safe_step(misfit, tolerance, denominator)
+    if step > largest - denominator { return none }
+    denominator += Int(step)
+  }
+}
+
+// Returns how far a denominator that doesn't suit the value can go up, and pass none that does.
+//
+// Adding 1 to it changes the value's gap by at most its distance from a whole number, and adds one
+// allowance to the gap that's allowed. Both are tiny for a small chance, so its steps are long.
+fn safe_step(value: Ratio, tolerance: Tolerance, denominator: Denominator) -> i128 {
+  proved require not meaning.suits(value, tolerance, denominator)
+  claim result >= 1
+  claim every other: Denominator {
+    if denominator <= other < denominator + result { not meaning.suits(value, tolerance, other) }
+  }
+
+  rest = value.numerator.floor_mod(value.denominator)
+  drift = min(rest, value.denominator - rest)
+
+  // Far from a whole number, a step is too short to be worth working out.
+  if denominator == 1 or drift > value.denominator / 16 { return 1 }
+
+  allowed = allowance(value, tolerance)
+  nearest = round_honestly(value, denominator)
+  prove not meaning.is_acceptable(value, tolerance, nearest.numerator, denominator)
+  shortfall = nearest.excess.abs() * allowed.parts - allowed.size * denominator
+  gain = i128(drift) * allowed.parts + allowed.size
+
+  spec whole = round(value, 1).numerator
+  prove drift == gap(value, whole, 1)
+  prove shortfall > 0
+  prove not meaning.is_acceptable(value, tolerance, whole * denominator, denominator)
+  prove gain > 0
+
+  // A later denominator only suits the value once its gains have made up the shortfall.
+  prove every other: Denominator {
+    every top: i128 {
+      if denominator <= other and meaning.is_acceptable(value, tolerance, top, other) {
+        shortfall <= (other - denominator) * gain
+      }
+    }
+  } by {
+    if denominator <= other and meaning.is_acceptable(value, tolerance, top, other) {
+      gap_closes_slowly(value, whole, nearest.numerator, denominator, top, other)
+      prove gap(value, top, other) * allowed.parts <= allowed.size * other
+      prove nearest.excess.abs() <= gap(value, top, other) + (other - denominator) * drift
+      prove nearest.excess.abs() * allowed.parts
+        <= (gap(value, top, other) + (other - denominator) * drift) * allowed.parts
+    }
+  }
+
+  (shortfall - 1) / gain + 1
 }
 
 // With no tolerance, the answer is a least common multiple, which may be far too large to count to.

@@ -135,6 +135,14 @@ test "so do several, from a list" (values: List<Value>, limit: Limit, listed: Li
   check_together(values, limit, denominators, listed.map(bottom => Int(bottom)))
 }
 
+fn check_pairs(values: [Value], limit: Limit, largest: Denominator) {
+  for a in values {
+    for b in values {
+      check_together([a, b], limit, :up_to(largest), List.filled_by(largest, at => at + 1))
+    }
+  }
+}
+
 // Generated lists are seldom short enough, or their tolerance tight enough, to reach every case.
 test "so does every small pair, as fractions and as decimals" {
   limit = Limit { thousandths: each(0, 1, 50, 300), is_relative: each(false, true) }
@@ -144,9 +152,16 @@ test "so does every small pair, as fractions and as decimals" {
     for bottom in [1, 3, 4, 8, 32, 39, 40] { values.push(Value { top, bottom }) }
   }
 
-  for a in values {
-    for b in values {
-      check_together([a, b], limit, :up_to(largest), List.filled_by(largest, at => at + 1))
-    }
+  check_pairs(values, limit, largest)
+}
+
+test "so does every pair next to whole numbers, where the search takes long steps" {
+  limit = Limit { thousandths: each(1, 10, 50), is_relative: each(false, true) }
+  largest = each(100, 400)
+  var values = List<Value>()
+  for bottom in [17, 23, 37, 40] {
+    for top in [-bottom - 1, -1, 1, bottom - 1, bottom + 1] { values.push(Value { top, bottom }) }
   }
+
+  check_pairs(values, limit, largest)
 }

@@ -61,6 +61,39 @@ proof fn within_means(
     == ((middle - allowed.size) * bottom <= scaled <= (middle + allowed.size) * bottom)
 }
 
+spec fn gap(value: Ratio, top: Int, bottom: Int) -> Int {
+  meaning.size_of(meaning.excess(value, top, bottom))
+}
+
+// A fraction over a larger denominator, less the nearest whole number for each step back, is one
+// over the smaller denominator. That can't be closer than the closest.
+proof fn gap_closes_slowly(
+  value: Ratio,
+  whole: i128,
+  top: i128,
+  bottom: Denominator,
+  later_top: i128,
+  later_bottom: Denominator,
+) {
+  require 2 * gap(value, whole, 1) <= value.denominator and 1 < bottom <= later_bottom
+  require meaning.is_closest(value, top, bottom)
+  require meaning.is_honest(value, later_top, later_bottom)
+
+  spec drift = (later_bottom - bottom) * gap(value, whole, 1)
+  claim gap(value, top, bottom) <= gap(value, later_top, later_bottom) + drift
+
+  back = later_top - whole * (later_bottom - bottom)
+  prove gap(value, back, bottom) <= gap(value, later_top, later_bottom) + drift
+  honest = if 0 < value.numerator < value.denominator {
+    max(1, min(back, bottom - 1))
+  } else {
+    max(-(1 << 126), min(back, 1 << 126))
+  }
+
+  prove gap(value, honest, bottom) <= gap(value, back, bottom)
+  prove gap(value, top, bottom) <= gap(value, honest, bottom)
+}
+
 // If some other denominator were exact, its remainder would be too, and that's smaller.
 proof fn exact_denominators_are_multiples(
   value: Ratio,
