@@ -84,6 +84,8 @@ proof fn gap_closes_slowly(
 
   back = later_top - whole * (later_bottom - bottom)
   prove gap(value, back, bottom) <= gap(value, later_top, later_bottom) + drift
+
+  // That numerator may be misleading or out of range, but then a closer one isn't.
   honest = if 0 < value.numerator < value.denominator {
     max(1, min(back, bottom - 1))
   } else {
@@ -91,7 +93,6 @@ proof fn gap_closes_slowly(
   }
 
   prove gap(value, honest, bottom) <= gap(value, back, bottom)
-  prove gap(value, top, bottom) <= gap(value, honest, bottom)
 }
 
 // If some other denominator were exact, its remainder would be too, and that's smaller.

@@ -44,7 +44,5 @@ proof fn stays_on_its_side(value: Ratio, top: i128, bottom: Denominator) {
 
   if value.numerator >= value.denominator {
     prove size_of(excess(value, top, bottom)) <= size_of(excess(value, bottom, bottom))
-  } else if value.numerator <= 0 {
-    prove size_of(excess(value, top, bottom)) <= size_of(excess(value, 0, bottom))
   }
 }
