@@ -1,6 +1,7 @@
 // Searches whose answers are far too large to count up to. A slow one fails by running out of time.
 
 import fractions { Denominator, Ratio, Tolerance }
+import random
 
 type Thousandths = Int where 1 <= it <= 1000
 type Whole = Int where -3 <= it <= 3
@@ -43,4 +44,24 @@ test "so are those next to whole numbers, within a share of their distance from 
     values = parts.map(((whole, offset)) => Ratio(whole * scale + offset, scale))
     check(values, :absolute(Ratio(thousandths, 1000 * scale)))
   }
+}
+
+// Chances from one in two to about one in 10^15, with as many of each magnitude.
+fn many_chances(seed: u64) -> List<Ratio> {
+  var rng = random.new(seed), chances = List<Ratio>()
+  for at in 0..5000 {
+    least = 2 << (at % 49)
+    chances.push(Ratio(1, least + rng.below(least)))
+  }
+
+  chances
+}
+
+fn check_many(chances: [Ratio]) {
+  all = fractions.approximate_together(chances, :relative(Ratio(1, 1000)), :up_to(Int.max_value()))
+  expect all.size == chances.size and not all[0].is_decimal
+}
+
+test "so is a long table of chances, with the likeliest first" {
+  check_many(many_chances(1).sorted_by(chance => chance.denominator))
 }
