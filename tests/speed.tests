@@ -46,11 +46,11 @@ test "so are those next to whole numbers, within a share of their distance from 
   }
 }
 
-// Chances from one in two to about one in 10^15, with as many of each magnitude.
-fn many_chances(seed: u64) -> List<Ratio> {
+// Chances from about one in 10^15 up, spread evenly over this many powers of two.
+fn many_chances(seed: u64, powers: Int) -> List<Ratio> {
   var rng = random.new(seed), chances = List<Ratio>()
   for at in 0..5000 {
-    least = 2 << (at % 49)
+    least = 1 << (49 - at % powers)
     chances.push(Ratio(1, least + rng.below(least)))
   }
 
@@ -63,5 +63,18 @@ fn check_many(chances: [Ratio]) {
 }
 
 test "so is a long table of chances, with the likeliest first" {
-  check_many(many_chances(1).sorted_by(chance => chance.denominator))
+  check_many(many_chances(1, 49).sorted_by(chance => chance.denominator))
+}
+
+type Order = drawn | likeliest_first | likeliest_last
+
+test "so is a long table in any order, however its chances are spread" {
+  var chances = many_chances(each(2, 3), each(1, 12, 49))
+  match each(Order.all) {
+    :drawn => {}
+    :likeliest_first => chances.sort_by(chance => chance.denominator)
+    :likeliest_last => chances.sort_by(chance => -chance.denominator)
+  }
+
+  check_many(chances)
 }
