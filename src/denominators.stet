@@ -64,12 +64,55 @@ fn smallest_up_to(values: [Ratio], tolerance: Tolerance, largest: Denominator) -
 
     decreases largest - denominator
 
-    misfit =
-      values.first_where(value => not fits(value, tolerance, denominator)) else return denominator
-    step = safe_step(misfit, tolerance, denominator)
+    // Going back to the first value after each move would be slow for a long, sorted list.
+    before = denominator
+    for at, value in values {
+      invariant before <= denominator <= largest
+      invariant denominator > before or meaning.suits_all(values[..at], tolerance, before)
+      invariant every other: Denominator {
+        if meaning.suits_all(values, tolerance, other) { denominator <= other }
+      }
+
+      denominator = try next_to_suit(value, tolerance, denominator, largest)
+    }
+
+    if denominator == before { return denominator }
+  }
+}
+
+// Returns the smallest denominator from `first` to `largest` that suits the value.
+fn next_to_suit(
+  value: Ratio,
+  tolerance: Tolerance,
+  first: Denominator,
+  largest: Denominator,
+) -> Denominator? {
+  proved require first <= largest
+  claim if result is some(found) {
+    first <= found <= largest and meaning.suits(value, tolerance, found)
+  }
+
+  claim every other: Denominator {
+    if first <= other <= largest and meaning.suits(value, tolerance, other) {
+      result is some(found) and found <= other
+    }
+  }
+
+  var denominator = first
+  while not fits(value, tolerance, denominator) {
+    invariant first <= denominator <= largest
+    invariant every other: Denominator {
+      if first <= other < denominator { not meaning.suits(value, tolerance, other) }
+    }
+
+    decreases largest - denominator
+
+    step = safe_step(value, tolerance, denominator)
     if step > largest - denominator { return none }
     denominator += Int(step)
   }
+
+  denominator
 }
 
 // Returns how far a denominator that doesn't suit the value can go up, and pass none that does.
