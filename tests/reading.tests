@@ -52,7 +52,7 @@ fn read_number(text: Str) -> (i128, i128) {
     ((top, some(part)), _) => {
       expect part.ends_with("s") == (count(top) > 1)
       if top == "a" or top == "an" { expect (top == "an") == "aeiou".has(part[0]) }
-      (count(top), count(part.trim_suffix("s")))
+      (count(top), parts_in_a_whole(part.trim_suffix("s")))
     }
     else => (count(text), 1)
   }
@@ -64,8 +64,9 @@ fn plus(whole: i128, fraction: (i128, i128)) -> (i128, i128) {
   (whole * bottom + top, bottom)
 }
 
+// Each entry is a number, its word, and then the names of that part of a whole.
 const vocabulary = """
-  0 zero,1 one a an first,2 two second half,3 three third,4 four fourth quarter,5 five fifth,
+  0 zero,1 one first,2 two second half,3 three third,4 four fourth quarter,5 five fifth,
   6 six sixth,7 seven seventh,8 eight eighth,9 nine ninth,10 ten tenth,11 eleven eleventh,
   12 twelve twelfth,13 thirteen thirteenth,14 fourteen fourteenth,15 fifteen fifteenth,
   16 sixteen sixteenth,17 seventeen seventeenth,18 eighteen eighteenth,19 nineteen nineteenth,
@@ -78,9 +79,22 @@ fn count(text: Str) -> i128 {
     return text.replace(",", "").to_u64() else panic("can't read {text}")
   }
 
+  if text == "a" or text == "an" { return 1 }
   if text.cut('-') is (tens, some(ones)) { return count(tens) + count(ones) }
-  entry = vocabulary.split(',').first_where(each => each.words().has(text))
-  count(entry?.words().first() else panic("can't read {text}"))
+  look_up(text, is_count: true)
+}
+
+fn parts_in_a_whole(name: Str) -> i128 {
+  (tens, some(ones)) = name.cut('-') else return look_up(name, is_count: false)
+  count(tens) + look_up(ones, is_count: false)
+}
+
+fn look_up(word: Str, is_count: Bool) -> i128 {
+  entry = vocabulary.split(',').first_where(each => each.words().has(word))
+    else panic("can't read {word}")
+  words = entry.words().list()
+  expect (word == words[1]) == is_count
+  count(words[0])
 }
 
 fn compare(top: i128, bottom: i128, other_top: i128, other_bottom: i128) -> Int {
