@@ -60,7 +60,7 @@ denominator wins even if a larger one is exact, so 1/1000 within 5% is otherwise
 To word a result yourself, read its `numerator`, `denominator`, `hedge` and `is_decimal`, or call
 `split()` for its sign, whole part and proper fraction.
 
-One value takes about a microsecond at most with `:up_to`, however large the numbers are. Several
+One value takes a microsecond or two at most with `:up_to`, however large the numbers are. Several
 values are quick with a tolerance of 0, or of 0.1% or more, however small they are. With a far finer
 one, they may try every denominator up to your largest, at about 50 million tries a second: three
 values within a trillionth can take 15 seconds. So if both come from outside, limit one of them.
@@ -101,6 +101,7 @@ The proofs stop at a result's fields. **Turning those into text is only tested.*
   worded wrongly.
 - test/readme.sh adds the package to a new project with `stet add`, and runs the example above.
 
-The speeds above were measured by hand. The tests only show that some huge searches finish.
+The speeds above were measured by hand. tests/speed.tests only shows that searches with tiny values,
+huge denominators or long lists finish within a test's time limit.
 
 To check a change, run `stet prove --thorough`, and then `stet test --thorough --scripts`.
