@@ -57,7 +57,6 @@ fn smallest_up_to(values: [Ratio], tolerance: Tolerance, largest: Denominator) -
   if denominator > largest { return none }
 
   loop {
-    invariant denominator <= largest
     invariant every other: Denominator {
       if meaning.suits_all(values, tolerance, other) { denominator <= other }
     }
@@ -69,9 +68,6 @@ fn smallest_up_to(values: [Ratio], tolerance: Tolerance, largest: Denominator) -
     for at, value in values {
       invariant before <= denominator <= largest
       invariant denominator > before or meaning.suits_all(values[..at], tolerance, before)
-      invariant every other: Denominator {
-        if meaning.suits_all(values, tolerance, other) { denominator <= other }
-      }
 
       denominator = try next_to_suit(value, tolerance, denominator, largest)
     }
@@ -100,7 +96,6 @@ fn next_to_suit(
 
   var denominator = first
   while not fits(value, tolerance, denominator) {
-    invariant first <= denominator <= largest
     invariant every other: Denominator {
       if first <= other < denominator { not meaning.suits(value, tolerance, other) }
     }
