@@ -60,10 +60,14 @@ denominator wins even if a larger one is exact, so 1/1000 within 5% is otherwise
 To word a result yourself, read its `numerator`, `denominator`, `hedge` and `is_decimal`, or call
 `split()` for its sign, whole part and proper fraction.
 
+## Speed and limits
 One value takes a microsecond or two at most with `:up_to`, however large the numbers are. Several
-values are quick with a tolerance of 0, or of 0.1% or more, however small they are. With a far finer
-one, they may try every denominator up to your largest, at about 50 million tries a second: three
-values within a trillionth can take 15 seconds. So if both come from outside, limit one of them.
+values are quick with a tolerance of 0, or of 0.1% or more, however small they are.
+- **A search for several values never gives up, however long it takes.** With a far finer tolerance,
+  it may try every denominator up to your largest, at about 50 million tries a second: three values
+  within a trillionth can take 15 seconds. So if both come from outside, limit one of them.
+- **A decimal stops at 18 places.** It's then hedged, but may be outside the tolerance. So 1 in
+  3 × 10¹⁶ within a relative 0.1% is `just over 0.000000000000000033`, which is 1% out.
 
 ## What's proved
 These hold for every input, for one value or several:

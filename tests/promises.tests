@@ -21,6 +21,12 @@ test "the smallest denominator wins, even if a larger one is exact" {
   expect shown.write(:chance) == "nearly 1 in 953"
 }
 
+test "a decimal stops at 18 places, and is hedged, though it's outside the tolerance" {
+  value = Ratio(1, 30_000_000_000_000_000)
+  shown = fractions.approximate(value, :relative(Ratio(1, 1000)), :up_to(10))
+  expect "{shown}" == "just over 0.000000000000000033"
+}
+
 fn third_within(percent: Int, is_relative: Bool, denominator: Int, is_listed: Bool) -> Text {
   margin = Ratio { numerator: percent, denominator: 100 }
   tolerance: Tolerance = if is_relative { :relative(margin) } else { :absolute(margin) }
