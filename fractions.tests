@@ -111,3 +111,16 @@ test "two lotteries' odds get their denominator at once" {
   expect together(odds, :relative(Ratio(1, 100)), :up_to(1_000_000_000_000))
     == ["nearly 19/5496856854", "just over 18/5496856854"]
 }
+
+test "a large value that can't be exact keeps its fraction" {
+  expect "{approximate(Ratio(3001, 3), :exact, :one_of([2, 4]))}" == "just over 1000.333"
+  expect "{approximate(Ratio(-3001, 3), :exact, :one_of([2, 4]))}" == "just below -1000.333"
+  expect together([Ratio(3001, 3), Ratio(2001, 2)], :exact, :one_of([2, 4]))
+    == ["just over 1000.333", "1000.500"]
+}
+
+test "a small one keeps three digits, and a decimal that can be exact is" {
+  expect "{approximate(Ratio(1, 3), :exact, :one_of([2, 4]))}" == "just over 0.333"
+  expect "{approximate(Ratio(1, 3000), :exact, :one_of([2, 4]))}" == "just over 0.000333"
+  expect "{approximate(Ratio(16_001, 16), :exact, :one_of([2, 4]))}" == "1000.0625"
+}
