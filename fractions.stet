@@ -75,6 +75,11 @@ pub fn approximate(
     meaning.is_within(value, rough, result.numerator, result.denominator)
   }
 
+  // Nor is it ever over 0.001 out, however large the value is.
+  claim if meaning.allows_no_miss(tolerance) {
+    meaning.is_within(value, meaning.a_thousandth(), result.numerator, result.denominator)
+  }
+
   found = choosing.smallest([value], tolerance, denominators)
   denominator = found else decimals.denominator_for([value], tolerance)
   shown = approximation.over(value, denominator, is_decimal: found is none)
@@ -137,6 +142,13 @@ pub fn approximate_together(
       and meaning.suits_all(values, rough, 1_000_000_000_000_000_000) {
     every shown in result {
       meaning.is_within(shown.value, rough, shown.numerator, shown.denominator)
+    }
+  }
+
+  // Nor is one ever over 0.001 out, however large its value is.
+  claim if meaning.allows_no_miss(tolerance) {
+    every shown in result {
+      meaning.is_within(shown.value, meaning.a_thousandth(), shown.numerator, shown.denominator)
     }
   }
 

@@ -32,9 +32,9 @@ pub fn denominator_for(values: [Ratio], tolerance: Tolerance) -> Denominator {
 
 fn shortest(values: [Ratio], tolerance: Tolerance) -> Denominator? {
   claim if values.all(value => reads_well(value, tolerance, finest)) { result is not none }
-  claim if result is some(found) { meaning.is_enough_places(values, tolerance, found) }
+  claim if result is some(found) { meaning.is_enough_places(values, [tolerance], found) }
   claim every other: Denominator {
-    if meaning.is_enough_places(values, tolerance, other) {
+    if meaning.is_enough_places(values, [tolerance], other) {
       result is some(found) and found <= other
     }
   }

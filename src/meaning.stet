@@ -94,15 +94,18 @@ pub spec fn rounds_well(value: Ratio, tolerance: Tolerance, bottom: Int) -> Bool
   }
 }
 
-pub spec fn is_enough_places(values: [Ratio], tolerance: Tolerance, bottom: Int) -> Bool {
-  is_power_of_ten(bottom) and every value in values { rounds_well(value, tolerance, bottom) }
+// Every value rounds well at this many places, for each of the tolerances.
+pub spec fn is_enough_places(values: [Ratio], tolerances: [Tolerance], bottom: Int) -> Bool {
+  is_power_of_ten(bottom) and every tolerance in tolerances {
+    every value in values { rounds_well(value, tolerance, bottom) }
+  }
 }
 
 // Either these places are enough or there are 18 of them, and no fewer would be enough.
-spec fn is_fewest_places(values: [Ratio], tolerance: Tolerance, bottom: Int) -> Bool {
-  (is_enough_places(values, tolerance, bottom) or bottom == 1_000_000_000_000_000_000)
+spec fn is_fewest_places(values: [Ratio], tolerances: [Tolerance], bottom: Int) -> Bool {
+  (is_enough_places(values, tolerances, bottom) or bottom == 1_000_000_000_000_000_000)
     and every other: Denominator {
-      if is_enough_places(values, tolerance, other) { bottom <= other }
+      if is_enough_places(values, tolerances, other) { bottom <= other }
     }
 }
 
@@ -117,13 +120,15 @@ pub spec fn a_tenth_of_a_percent() -> Tolerance {
   :relative(Ratio { numerator: 1, denominator: 1000 })
 }
 
+pub spec fn a_thousandth() -> Tolerance { :absolute(Ratio { numerator: 1, denominator: 1000 }) }
+
 // Decimals have the fewest places that are enough. If they have to be exact and can't be, they have
-// the fewest that are enough for 0.1%.
+// the fewest that are enough for both 0.1% and 0.001.
 pub spec fn has_right_places(values: [Ratio], tolerance: Tolerance, bottom: Int) -> Bool {
-  is_possible = any other: Denominator { is_enough_places(values, tolerance, other) }
+  is_possible = any other: Denominator { is_enough_places(values, [tolerance], other) }
   if allows_no_miss(tolerance) and not is_possible {
-    is_fewest_places(values, a_tenth_of_a_percent(), bottom)
+    is_fewest_places(values, [a_tenth_of_a_percent(), a_thousandth()], bottom)
   } else {
-    is_fewest_places(values, tolerance, bottom)
+    is_fewest_places(values, [tolerance], bottom)
   }
 }

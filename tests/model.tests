@@ -46,33 +46,36 @@ fn slow_smallest(values: [Value], limit: Limit, allowed: [Int]) -> Int? {
 }
 
 // Five places are enough for these values, if any number is: 1/32 needs the most.
-fn slow_decimal(values: [Value], limit: Limit) -> Int? {
+fn slow_decimal(values: [Value], limits: [Limit]) -> Int? {
   [1, 10, 100, 1000, 10_000, 100_000].first_where(bottom => values.all(value => {
-    would_do(value, limit, nearest(value, tops_around(value, bottom), bottom), bottom)
+    top = nearest(value, tops_around(value, bottom), bottom)
+    limits.all(limit => would_do(value, limit, top, bottom))
   }))
 }
 
-// `limit` is the one that the result keeps to, which is 0.1% if it should be exact and can't be.
-data Choice { bottom: Int, is_decimal: Bool, limit: Limit }
+// The result keeps to all of `limits`, which are 0.1% and 0.001 if it should be exact and can't be.
+data Choice { bottom: Int, is_decimal: Bool, limits: List<Limit> }
 
 fn slow_choice(values: [Value], limit: Limit, allowed: [Int]) -> Choice {
   if slow_smallest(values, limit, allowed) is some(bottom) {
-    return Choice { bottom, is_decimal: false, limit }
+    return Choice { bottom, is_decimal: false, limits: [limit] }
   }
 
-  if slow_decimal(values, limit) is some(bottom) {
-    return Choice { bottom, is_decimal: true, limit }
+  if slow_decimal(values, [limit]) is some(bottom) {
+    return Choice { bottom, is_decimal: true, limits: [limit] }
   }
 
   expect limit.thousandths == 0
-  rough = Limit { thousandths: 1, is_relative: true }
+  rough = [true, false].map(is_relative => Limit { thousandths: 1, is_relative })
   bottom = slow_decimal(values, rough) else panic("five places aren't enough")
-  Choice { bottom, is_decimal: true, limit: rough }
+  Choice { bottom, is_decimal: true, limits: rough }
 }
 
 fn check(shown: Approximation, value: Value, expected: Choice) {
   expect (shown.denominator, shown.is_decimal) == (expected.bottom, expected.is_decimal)
-  expect would_do(value, expected.limit, Int(shown.numerator), shown.denominator)
+  for limit in expected.limits {
+    expect would_do(value, limit, Int(shown.numerator), shown.denominator)
+  }
 
   honest =
     tops_around(value, shown.denominator).filter(top => not misleads(value, top, shown.denominator))
