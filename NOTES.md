@@ -15,6 +15,8 @@ These hold for amounts as they do for chances.
 6. The text says the number that was chosen, in every style.
 7. A far miss never reads as "nearly" or "about". For an amount, the distance to 1 plays no part.
 8. A decimal has the fewest places that will do.
+9. If I ask for exact results, none is out by more than 0.1% or by more than 0.001, whenever 18
+   places are enough for every value.
 
 ## Other rules
 - A fraction at the very edge of the tolerance is within it.

@@ -83,10 +83,10 @@ These hold for every input, for one value or several:
   of the chance that it doesn't happen.
 - A decimal's denominator is a power of ten. It has the fewest places at which ordinary rounding is
   within the tolerance for every value, and gives neither none nor all. If the tolerance is 0 and
-  the decimals can't all be exact, 0.1% of each value stands in for it. If no number of places up to
-  18 will do, it has 18.
+  the decimals can't all be exact, each has to be within both 0.1% of its value and 0.001 instead.
+  If no number of places up to 18 will do, it has 18.
 - A decimal is within the tolerance too, or within that 0.1%, whenever 18 places are enough for
-  every value.
+  every value. With a tolerance of 0, no result is ever out by more than 0.001.
 - Several values come back in order, over one denominator. A smaller one never gets a larger
   numerator, and equal ones get the same.
 - `split()` adds back up to the number that's shown.

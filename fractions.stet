@@ -166,19 +166,13 @@ pub fn approximate_together(
   all = values.map(value => approximation.over(value, denominator, is_decimal: found is none))
 
   prove every shown in all {
-    if meaning.suits(shown.value, tolerance, denominator) {
-      meaning.is_within(shown.value, tolerance, shown.numerator, denominator)
+    every limit: Tolerance {
+      if meaning.suits(shown.value, limit, denominator) {
+        meaning.is_within(shown.value, limit, shown.numerator, denominator)
+      }
     }
   } by {
-    meaning.closest_is_within(shown.value, tolerance, shown.numerator, denominator)
-  }
-
-  prove every shown in all {
-    if meaning.suits(shown.value, rough, denominator) {
-      meaning.is_within(shown.value, rough, shown.numerator, denominator)
-    }
-  } by {
-    meaning.closest_is_within(shown.value, rough, shown.numerator, denominator)
+    meaning.closest_is_within(shown.value, limit, shown.numerator, denominator)
   }
 
   prove every a in all {

@@ -9,8 +9,10 @@ pub const finest = 1_000_000_000_000_000_000
 
 const powers_of_ten: List<Denominator> = List.filled_by(19, places => Denominator(10.pow(places)))
 
-// No decimal is exactly 1/3, and 18 threes would help nobody, so it gets about three digits.
-const in_place_of_exact: Tolerance = :relative(Ratio { numerator: 1, denominator: 1000 })
+// No decimal is exactly 1/3, and 18 threes would help nobody, so it keeps to both of these. The
+// first gives a small value about three digits, and the second keeps a large one's fraction.
+const a_tenth_of_a_percent: Tolerance = :relative(Ratio { numerator: 1, denominator: 1000 })
+const a_thousandth: Tolerance = :absolute(Ratio { numerator: 1, denominator: 1000 })
 
 // Returns the power of ten that all of the values are to be written over.
 pub fn denominator_for(values: [Ratio], tolerance: Tolerance) -> Denominator {
@@ -21,25 +23,35 @@ pub fn denominator_for(values: [Ratio], tolerance: Tolerance) -> Denominator {
     meaning.suits_all(values, tolerance, result)
   }
 
-  claim if tolerance.is_zero() and meaning.suits_all(values, in_place_of_exact, finest) {
-    meaning.suits_all(values, in_place_of_exact, result)
+  claim if tolerance.is_zero() and meaning.suits_all(values, a_tenth_of_a_percent, finest) {
+    meaning.suits_all(values, a_tenth_of_a_percent, result)
   }
 
-  if shortest(values, tolerance) is some(found) { return found }
-  if tolerance.is_zero() and shortest(values, in_place_of_exact) is some(found) { return found }
-  finest
+  claim if tolerance.is_zero() { meaning.suits_all(values, a_thousandth, result) }
+
+  if shortest(values, [tolerance]) is some(found) { return found }
+  if not tolerance.is_zero() { return finest }
+
+  prove every value in values { meaning.suits(value, a_thousandth, finest) } by {
+    meaning.thousandths_are_in_reach(value, finest)
+  }
+
+  shortest(values, [a_tenth_of_a_percent, a_thousandth]) else finest
 }
 
-fn shortest(values: [Ratio], tolerance: Tolerance) -> Denominator? {
-  claim if values.all(value => reads_well(value, tolerance, finest)) { result is not none }
-  claim if result is some(found) { meaning.is_enough_places(values, [tolerance], found) }
+// Returns the smallest power of ten at which each value meets all of the tolerances.
+fn shortest(values: [Ratio], tolerances: [Tolerance]) -> Denominator? {
+  claim if meaning.is_enough_places(values, tolerances, finest) { result is not none }
+  claim if result is some(found) { meaning.is_enough_places(values, tolerances, found) }
   claim every other: Denominator {
-    if meaning.is_enough_places(values, [tolerance], other) {
+    if meaning.is_enough_places(values, tolerances, other) {
       result is some(found) and found <= other
     }
   }
 
-  powers_of_ten.first_where(power => values.all(value => reads_well(value, tolerance, power)))
+  powers_of_ten.first_where(power => {
+    tolerances.all(tolerance => values.all(value => reads_well(value, tolerance, power)))
+  })
 }
 
 // People take a decimal to be rounded in the usual way. So 0.0001 gets more places, and isn't

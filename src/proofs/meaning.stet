@@ -46,3 +46,13 @@ proof fn stays_on_its_side(value: Ratio, top: i128, bottom: Denominator) {
     prove size_of(excess(value, top, bottom)) <= size_of(excess(value, bottom, bottom))
   }
 }
+
+// One of the two fractions on either side of a value is honest, and neither is over one part away.
+pub proof fn thousandths_are_in_reach(value: Ratio, bottom: Denominator) {
+  require bottom >= 1000
+  claim suits(value, a_thousandth(), bottom)
+
+  below = (value.numerator * bottom).floor_div(value.denominator)
+  top = if below == 0 { 1 } else { below }
+  prove is_acceptable(value, a_thousandth(), top, bottom)
+}
