@@ -124,3 +124,17 @@ test "a small one keeps three digits, and a decimal that can be exact is" {
   expect "{approximate(Ratio(1, 3000), :exact, :one_of([2, 4]))}" == "just over 0.000333"
   expect "{approximate(Ratio(16_001, 16), :exact, :one_of([2, 4]))}" == "1000.0625"
 }
+
+const a_fiftieth: Tolerance = :absolute(Ratio { numerator: 1, denominator: 50 })
+
+test "a negative half is counted in words, and a positive one isn't" {
+  (value, text) = each(
+    (Ratio(-1, 2), "minus one half"),
+    (Ratio(-49, 100), "just above minus one half"),
+    (Ratio(-3, 2), "minus one and a half"),
+    (Ratio(1, 2), "half"),
+    (Ratio(49, 100), "nearly half"),
+  )
+
+  expect approximate(value, a_fiftieth, :up_to(2)).write(each(Style.words, Style.chance)) == text
+}
