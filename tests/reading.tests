@@ -25,8 +25,15 @@ fn read_text(text: Str) -> Reading {
   phrase = Phrase.all.first_where(each => text.starts_with(each.words)) else Phrase.plain
   signed = text.trim_prefix(phrase.words)
   unsigned = signed.trim_prefix("-").trim_prefix("minus ")
+  if signed.starts_with("minus ") { expect begins_with_a_count(unsigned) }
   (top, bottom) = read_number(unsigned)
   Reading { phrase, top: if unsigned == signed { top } else { -top }, bottom }
+}
+
+// Its first word is one such as "one" or "twenty", and not "a", "half" or "all".
+fn begins_with_a_count(text: Str) -> Bool {
+  first = text.cut(' ').0.cut('-').0
+  vocabulary.split(',').any(entry => entry.words().get(1) == first)
 }
 
 fn read_number(text: Str) -> (i128, i128) {
@@ -181,7 +188,7 @@ test "any text says the number that was chosen, the side that the value is on, a
 
 test "so does the text of each number that has words, and of the first that don't" {
   for denominator in 1..=101 {
-    for whole in [0, 1, -denominator] {
+    for whole in [0, 1, -1, -denominator] {
       for part in 0..denominator {
         value = Ratio(whole * denominator + part, denominator)
         check(fractions.approximate(value, :exact, :one_of([denominator])))
