@@ -26,5 +26,6 @@ These hold for amounts as they do for chances.
 - A decimal looks the same in every style. If one of several values needs one, they all get one.
 - Words are English, and are only used if each part of the number is below 100. Otherwise it's all
   in digits, as in "3/100" or "3 in 1,000".
+- In words, 1/2 is "half", -1/2 is "minus one half" and -3/2 is "minus one and a half".
 - As a chance, exactly 0 is "none" and exactly 1 is "all", unless it's a decimal. A value outside
   those is written in words, and so is any amount.

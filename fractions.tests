@@ -128,12 +128,13 @@ test "a small one keeps three digits, and a decimal that can be exact is" {
 const a_fiftieth: Tolerance = :absolute(Ratio { numerator: 1, denominator: 50 })
 
 test "a negative half is counted in words, and a positive one isn't" {
+  expect approximate(Ratio(1, 2), a_fiftieth, :up_to(2)).write(:words) == "half"
+  expect approximate(Ratio(49, 100), a_fiftieth, :up_to(2)).write(:words) == "nearly half"
+
   (value, text) = each(
     (Ratio(-1, 2), "minus one half"),
     (Ratio(-49, 100), "just above minus one half"),
     (Ratio(-3, 2), "minus one and a half"),
-    (Ratio(1, 2), "half"),
-    (Ratio(49, 100), "nearly half"),
   )
 
   expect approximate(value, a_fiftieth, :up_to(2)).write(each(Style.words, Style.chance)) == text

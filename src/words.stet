@@ -26,7 +26,7 @@ fn spell(number: Mixed) -> Text? {
   if number.numerator == 0 { return cardinal(whole) }
   count = try Small.of(number.numerator)
   part = part_name(try Small.of(number.denominator))
-  if whole == 0 and part == "half" { return part }
+  if whole == 0 and part == "half" and not number.is_negative { return part }
   if whole > 0 and count == 1 { return "{cardinal(whole)} and {article(part)} {part}" }
 
   fraction = "{cardinal(count)} {part}{if count > 1 { "s" } else { "" }}"
