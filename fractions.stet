@@ -14,6 +14,7 @@ import ./src/wording
 pub type Ratio = ratio.Ratio
 pub type RatioError = ratio.RatioError
 pub type Denominator = ratio.Denominator
+pub type Kind = ratio.Kind
 pub type Margin = ratio.Margin
 pub type Tolerance = ratio.Tolerance
 pub type Denominators = choosing.Denominators
@@ -24,14 +25,16 @@ pub type Style = wording.Style
 pub type Hedging = wording.Hedging
 
 // Returns the value over the smallest allowed denominator that's within the tolerance, or as a
-// decimal if there's none. A value between 0 and 1 is never shown as either.
+// decimal if there's none. A value between 0 and 1 is never shown as 0, nor as 1 unless it's an
+// amount.
 pub fn approximate(
   value: Ratio,
   tolerance: Tolerance,
   denominators: Denominators,
+  kind: Kind = :chance,
 ) -> Approximation {
   claim terminates
-  claim result.value == value
+  claim result.value == value and result.kind == kind
 
   // A fraction has an allowed denominator, and is within the tolerance.
   claim if not result.is_decimal {
@@ -41,37 +44,38 @@ pub fn approximate(
 
   // If any allowed denominator would do, the result is a fraction, and its own is no larger.
   claim every other: Denominator {
-    if choosing.allows(denominators, other) and meaning.suits(value, tolerance, other) {
+    if choosing.allows(denominators, other) and meaning.suits(value, kind, tolerance, other) {
       not result.is_decimal and result.denominator <= other
     }
   }
 
-  // Only a value that could be a chance ever passes over a fraction that's within the tolerance.
+  // Only a value between 0 and 1 ever passes over a fraction that's within the tolerance, and an
+  // amount only passes over one that isn't above 0.
   claim every other: Denominator {
     every top: i128 {
       if choosing.allows(denominators, other)
           and meaning.is_within(value, tolerance, top, other)
           and (result.is_decimal or other < result.denominator) {
-        0 < value.numerator < value.denominator
+        0 < value.numerator < value.denominator and (kind == :chance or top <= 0)
       }
     }
   }
 
   // A decimal is within the tolerance too, if 18 places are enough for that.
-  claim if meaning.suits(value, tolerance, 1_000_000_000_000_000_000) {
+  claim if meaning.suits(value, kind, tolerance, 1_000_000_000_000_000_000) {
     meaning.is_within(value, tolerance, result.numerator, result.denominator)
   }
 
   // It has the fewest places that are enough.
   claim if result.is_decimal {
-    meaning.has_right_places([value], tolerance, result.denominator)
+    meaning.has_right_places([value], kind, tolerance, result.denominator)
   }
 
   spec rough = meaning.a_tenth_of_a_percent()
 
   // Asking for an exact result never gets one that's over 0.1% out, if 18 places can prevent that.
   claim if meaning.allows_no_miss(tolerance)
-      and meaning.suits(value, rough, 1_000_000_000_000_000_000) {
+      and meaning.suits(value, kind, rough, 1_000_000_000_000_000_000) {
     meaning.is_within(value, rough, result.numerator, result.denominator)
   }
 
@@ -80,12 +84,12 @@ pub fn approximate(
     meaning.is_within(value, meaning.a_thousandth(), result.numerator, result.denominator)
   }
 
-  found = choosing.smallest([value], tolerance, denominators)
-  denominator = found else decimals.denominator_for([value], tolerance)
-  shown = approximation.over(value, denominator, is_decimal: found is none)
+  found = choosing.smallest([value], kind, tolerance, denominators)
+  denominator = found else decimals.denominator_for([value], kind, tolerance)
+  shown = approximation.over(value, kind, denominator, is_decimal: found is none)
 
   // Without this step, the proof takes a long search.
-  proof meaning.closest_is_within(value, tolerance, shown.numerator, denominator)
+  proof meaning.closest_is_within(value, kind, tolerance, shown.numerator, denominator)
   shown
 }
 
@@ -97,9 +101,11 @@ pub fn approximate_together(
   values: [Ratio],
   tolerance: Tolerance,
   denominators: Denominators,
+  kind: Kind = :chance,
 ) -> List<Approximation> {
   claim terminates
   claim result.size == values.size and every at, shown in result { shown.value == values[at] }
+  claim every shown in result { shown.kind == kind }
 
   // They share one denominator, and either all are decimals or none is.
   claim every shown in result {
@@ -116,13 +122,13 @@ pub fn approximate_together(
 
   // If any allowed denominator would do for all, they're fractions, and their own is no larger.
   claim every other: Denominator {
-    if choosing.allows(denominators, other) and meaning.suits_all(values, tolerance, other) {
+    if choosing.allows(denominators, other) and meaning.suits_all(values, kind, tolerance, other) {
       every shown in result { not shown.is_decimal and shown.denominator <= other }
     }
   }
 
   // Decimals are within the tolerance too, if 18 places are enough for that.
-  claim if meaning.suits_all(values, tolerance, 1_000_000_000_000_000_000) {
+  claim if meaning.suits_all(values, kind, tolerance, 1_000_000_000_000_000_000) {
     every shown in result {
       meaning.is_within(shown.value, tolerance, shown.numerator, shown.denominator)
     }
@@ -131,7 +137,7 @@ pub fn approximate_together(
   // They have the fewest places that are enough for all.
   claim every shown in result {
     if shown.is_decimal {
-      meaning.has_right_places(values, tolerance, shown.denominator)
+      meaning.has_right_places(values, kind, tolerance, shown.denominator)
     }
   }
 
@@ -139,7 +145,7 @@ pub fn approximate_together(
 
   // Asking for exact results never gets one that's over 0.1% out, if 18 places can prevent that.
   claim if meaning.allows_no_miss(tolerance)
-      and meaning.suits_all(values, rough, 1_000_000_000_000_000_000) {
+      and meaning.suits_all(values, kind, rough, 1_000_000_000_000_000_000) {
     every shown in result {
       meaning.is_within(shown.value, rough, shown.numerator, shown.denominator)
     }
@@ -161,18 +167,18 @@ pub fn approximate_together(
     }
   }
 
-  found = choosing.smallest(values, tolerance, denominators)
-  denominator = found else decimals.denominator_for(values, tolerance)
-  all = values.map(value => approximation.over(value, denominator, is_decimal: found is none))
+  found = choosing.smallest(values, kind, tolerance, denominators)
+  denominator = found else decimals.denominator_for(values, kind, tolerance)
+  all = values.map(value => approximation.over(value, kind, denominator, is_decimal: found is none))
 
   prove every shown in all {
     every limit: Tolerance {
-      if meaning.suits(shown.value, limit, denominator) {
+      if meaning.suits(shown.value, kind, limit, denominator) {
         meaning.is_within(shown.value, limit, shown.numerator, denominator)
       }
     }
   } by {
-    meaning.closest_is_within(shown.value, limit, shown.numerator, denominator)
+    meaning.closest_is_within(shown.value, kind, limit, shown.numerator, denominator)
   }
 
   prove every a in all {
@@ -182,7 +188,7 @@ pub fn approximate_together(
       }
     }
   } by {
-    meaning.closest_keeps_order(a.value, a.numerator, b.value, b.numerator, denominator)
+    meaning.closest_keeps_order(kind, a.value, a.numerator, b.value, b.numerator, denominator)
   }
 
   all

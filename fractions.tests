@@ -139,3 +139,33 @@ test "a negative half is counted in words, and a positive one isn't" {
 
   expect approximate(value, a_fiftieth, :up_to(2)).write(each(Style.words, Style.chance)) == text
 }
+
+test "an amount may be shown as 1, and a chance still isn't" {
+  cup = approximate(Ratio(239, 240), a_fiftieth, :up_to(100), :amount)
+  expect cup.denominator == 1 and "{cup}" == "nearly 1" and cup.write(:words) == "nearly one"
+  expect "{approximate(Ratio(239, 240), a_fiftieth, :up_to(100))}" == "more than 41/42"
+}
+
+fn amounts(values: [Ratio], denominators: Denominators) -> List<Text> {
+  approximate_together(values, a_fiftieth, denominators, :amount).map(shown => "{shown}")
+}
+
+test "nearly a cup doesn't turn the amounts beside it into decimals, or give them more places" {
+  expect amounts([Ratio(239, 240), Ratio(1, 2), Ratio(3, 4)], :one_of([2, 3, 4, 8]))
+    == ["nearly 1", "2/4", "3/4"]
+  expect amounts([Ratio(239, 240), Ratio(1, 3)], :one_of([2, 4]))
+    == ["nearly 1.00", "just over 0.33"]
+}
+
+test "a pinch isn't nothing, however small it is or loose the tolerance" {
+  pinch = Ratio(1, 240)
+  expect "{approximate(pinch, a_fiftieth, :one_of([2, 3, 4, 8]), :amount)}" == "just over 0.004"
+  expect "{approximate(pinch, :absolute(Ratio(1, 1)), :up_to(8), :amount)}" == "less than 1"
+  expect amounts([Ratio(1, Int.max_value())], :up_to(8)) == ["less than 0.000000000000000001"]
+}
+
+test "the distance to 1 plays no part in whether an amount's miss is near" {
+  a_twentieth: Tolerance = :absolute(Ratio(1, 20))
+  expect "{approximate(Ratio(91, 100), a_twentieth, :one_of([8]), :amount)}" == "just over 7/8"
+  expect "{approximate(Ratio(91, 100), a_twentieth, :one_of([8]))}" == "more than 7/8"
+}

@@ -1,7 +1,7 @@
 // A value, the number that's shown for it, and the hedge that goes between them.
 
 import ./meaning
-import ./ratio { Denominator, Ratio }
+import ./ratio { Denominator, Kind, Ratio }
 import ./rounding { Rounding, round_honestly }
 import ./wording { Hedging, Style }
 
@@ -12,6 +12,7 @@ pub type Hedge = exact | just_under | just_over | well_under | well_over
 // reduced.
 pub type Approximation {
   pub readonly value: Ratio,
+  pub readonly kind: Kind,
   pub readonly numerator: i128,
   pub readonly denominator: Denominator,
   pub readonly hedge: Hedge,
@@ -26,29 +27,32 @@ pub type Approximation {
 
   // It's "less than" or "more than" just when the miss isn't near.
   claim (@hedge is :well_under | :well_over)
-    == not meaning.is_near(@value, @numerator, @denominator)
+    == not meaning.is_near(@value, @kind, @numerator, @denominator)
 
   // Someone who takes "nearly" or "about" at its word is never out by over a quarter of the value.
   // Nor, for a chance, by over a quarter of the chance that it doesn't happen.
   claim if @hedge is :just_under | :just_over {
     four_misses = 4 * meaning.size_of(meaning.excess(@value, @numerator, @denominator))
     four_misses <= meaning.size_of(@value.numerator) * @denominator
-      and if 0 < @value.numerator < @value.denominator {
+      and if @kind == :chance and 0 < @value.numerator < @value.denominator {
         four_misses <= (@value.denominator - @value.numerator) * @denominator
       }
   }
 
   // A small chance isn't shown as none, nor a large one as all.
-  claim if 0 < @value.numerator < @value.denominator { 0 < @numerator < @denominator }
+  claim if @kind == :chance and 0 < @value.numerator < @value.denominator {
+    0 < @numerator < @denominator
+  }
 
-  // The sign is never wrong or lost. A negative value that's shown as 0 is "less than 0".
+  // The sign is never wrong or lost, so an amount above 0 isn't shown as 0. A negative value that's
+  // shown as 0 is "less than 0".
   claim (@value.numerator > 0) == (@numerator > 0)
   claim (@value.numerator < 0) == (@numerator < 0 or (@numerator == 0 and @hedge == :well_under))
 
   // Apart from that, it's the closest that its denominator can come, and a tie goes away from zero.
-  claim meaning.is_honest(@value, @numerator, @denominator)
-  claim meaning.is_closest(@value, @numerator, @denominator)
-  claim meaning.breaks_ties_outward(@value, @numerator, @denominator)
+  claim meaning.is_honest(@value, @kind, @numerator, @denominator)
+  claim meaning.is_closest(@value, @kind, @numerator, @denominator)
+  claim meaning.breaks_ties_outward(@value, @kind, @numerator, @denominator)
 
   // A decimal's denominator is a power of ten.
   claim if @is_decimal { meaning.is_power_of_ten(@denominator) }
@@ -66,22 +70,22 @@ Approximation is Shown {
   fn text(self) -> Text { @write(:mixed) }
 }
 
-pub fn over(value: Ratio, denominator: Denominator, is_decimal: Bool) -> Approximation {
-  require denominator > 1 or not value.is_partial()
+pub fn over(value: Ratio, kind: Kind, denominator: Denominator, is_decimal: Bool) -> Approximation {
+  require denominator > 1 or not value.is_partial_chance(kind)
   proved require if is_decimal { meaning.is_power_of_ten(denominator) }
-  claim result.value == value and result.denominator == denominator
+  claim result.value == value and result.kind == kind and result.denominator == denominator
   claim result.is_decimal == is_decimal
 
-  rounded = round_honestly(value, denominator)
-  hedge = hedge_for(value, rounded, denominator)
-  Approximation { value, numerator: rounded.numerator, denominator, hedge, is_decimal }
+  rounded = round_honestly(value, kind, denominator)
+  hedge = hedge_for(value, kind, rounded, denominator)
+  Approximation { value, kind, numerator: rounded.numerator, denominator, hedge, is_decimal }
 }
 
-fn hedge_for(value: Ratio, rounded: Rounding, denominator: Denominator) -> Hedge {
+fn hedge_for(value: Ratio, kind: Kind, rounded: Rounding, denominator: Denominator) -> Hedge {
   proved require rounded.excess == meaning.excess(value, rounded.numerator, denominator)
 
   if rounded.excess == 0 { return :exact }
-  if is_near(value, rounded, denominator) {
+  if is_near(value, kind, rounded, denominator) {
     if rounded.excess < 0 { :just_under } else { :just_over }
   } else {
     if rounded.excess < 0 { :well_under } else { :well_over }
@@ -89,12 +93,13 @@ fn hedge_for(value: Ratio, rounded: Rounding, denominator: Denominator) -> Hedge
 }
 
 // A loose tolerance can show 1 in 10,000 as 1 in 20, and "nearly" would then be a lie. So a miss is
-// only near if it's at most a fifth of the way from what's shown to none, or to all.
-fn is_near(value: Ratio, rounded: Rounding, denominator: Denominator) -> Bool {
+// only near if it's at most a fifth of the way from what's shown to none, or for a chance,
+// to all.
+fn is_near(value: Ratio, kind: Kind, rounded: Rounding, denominator: Denominator) -> Bool {
   proved require rounded.excess == meaning.excess(value, rounded.numerator, denominator)
 
   size = rounded.numerator.abs()
-  room = if value.is_partial() { min(size, denominator - size) } else { size }
+  room = if value.is_partial_chance(kind) { min(size, denominator - size) } else { size }
   5 * rounded.excess.abs() <= room * value.denominator
 }
 

@@ -1,5 +1,5 @@
 fn hedge_of(thousandths: Int, denominator: Denominator) -> Hedge {
-  over(Ratio(thousandths, 1000), denominator, false).hedge
+  over(Ratio(thousandths, 1000), :chance, denominator, false).hedge
 }
 
 test "the hedge says where the value is on the number line" {
@@ -18,6 +18,6 @@ test "a miss is near up to a fifth of the way to none or to all" {
 test "the whole part is split off, whatever the sign" {
   is_negative = each(false, true)
   value = Ratio(if is_negative { -11 } else { 11 }, 4)
-  expect over(value, 8, false).split()
+  expect over(value, :chance, 8, false).split()
     == Mixed { is_negative, whole: 2, numerator: 6, denominator: 8 }
 }

@@ -1,7 +1,7 @@
 // Chooses how many places a decimal has, when no allowed denominator will do.
 
 import ./meaning
-import ./ratio { Denominator, Ratio, Tolerance }
+import ./ratio { Denominator, Kind, Ratio, Tolerance }
 import ./rounding { fits, is_misleading, round }
 
 // This is the largest power of ten that a denominator can be.
@@ -15,51 +15,57 @@ const a_tenth_of_a_percent: Tolerance = :relative(Ratio { numerator: 1, denomina
 const a_thousandth: Tolerance = :absolute(Ratio { numerator: 1, denominator: 1000 })
 
 // Returns the power of ten that all of the values are to be written over.
-pub fn denominator_for(values: [Ratio], tolerance: Tolerance) -> Denominator {
+pub fn denominator_for(values: [Ratio], kind: Kind, tolerance: Tolerance) -> Denominator {
   claim meaning.is_power_of_ten(result)
-  claim meaning.has_right_places(values, tolerance, result)
-  claim result > 1 or not values.any(value => value.is_partial())
-  claim if meaning.suits_all(values, tolerance, finest) {
-    meaning.suits_all(values, tolerance, result)
+  claim meaning.has_right_places(values, kind, tolerance, result)
+  claim result > 1 or not values.any(value => value.is_partial_chance(kind))
+  claim if meaning.suits_all(values, kind, tolerance, finest) {
+    meaning.suits_all(values, kind, tolerance, result)
   }
 
-  claim if tolerance.is_zero() and meaning.suits_all(values, a_tenth_of_a_percent, finest) {
-    meaning.suits_all(values, a_tenth_of_a_percent, result)
+  claim if tolerance.is_zero() and meaning.suits_all(values, kind, a_tenth_of_a_percent, finest) {
+    meaning.suits_all(values, kind, a_tenth_of_a_percent, result)
   }
 
-  claim if tolerance.is_zero() { meaning.suits_all(values, a_thousandth, result) }
+  claim if tolerance.is_zero() { meaning.suits_all(values, kind, a_thousandth, result) }
 
-  if shortest(values, [tolerance]) is some(found) { return found }
+  if shortest(values, kind, [tolerance]) is some(found) { return found }
   if not tolerance.is_zero() { return finest }
 
-  prove every value in values { meaning.suits(value, a_thousandth, finest) } by {
-    meaning.thousandths_are_in_reach(value, finest)
+  prove every value in values { meaning.suits(value, kind, a_thousandth, finest) } by {
+    meaning.thousandths_are_in_reach(value, kind, finest)
   }
 
-  shortest(values, [a_tenth_of_a_percent, a_thousandth]) else finest
+  shortest(values, kind, [a_tenth_of_a_percent, a_thousandth]) else finest
 }
 
 // Returns the smallest power of ten at which each value meets all of the tolerances.
-fn shortest(values: [Ratio], tolerances: [Tolerance]) -> Denominator? {
-  claim if meaning.is_enough_places(values, tolerances, finest) { result is not none }
-  claim if result is some(found) { meaning.is_enough_places(values, tolerances, found) }
+fn shortest(values: [Ratio], kind: Kind, tolerances: [Tolerance]) -> Denominator? {
+  claim if meaning.is_enough_places(values, kind, tolerances, finest) { result is not none }
+  claim if result is some(found) { meaning.is_enough_places(values, kind, tolerances, found) }
   claim every other: Denominator {
-    if meaning.is_enough_places(values, tolerances, other) {
+    if meaning.is_enough_places(values, kind, tolerances, other) {
       result is some(found) and found <= other
     }
   }
 
-  powers_of_ten.first_where(power => {
-    tolerances.all(tolerance => values.all(value => reads_well(value, tolerance, power)))
-  })
+  powers_of_ten.first_where(power => all_read_well(values, kind, tolerances, power))
+}
+
+fn all_read_well(values: [Ratio], kind: Kind, tolerances: [Tolerance], power: Denominator) -> Bool {
+  claim if meaning.is_power_of_ten(power) {
+    result == meaning.is_enough_places(values, kind, tolerances, power)
+  }
+
+  tolerances.all(tolerance => values.all(value => reads_well(value, kind, tolerance, power)))
 }
 
 // People take a decimal to be rounded in the usual way. So 0.0001 gets more places, and isn't
 // pushed up to 0.01, even if that's within the tolerance.
-fn reads_well(value: Ratio, tolerance: Tolerance, denominator: Denominator) -> Bool {
-  claim if tolerance.is_zero() and meaning.suits(value, tolerance, denominator) { result }
-  claim result == meaning.rounds_well(value, tolerance, denominator)
+fn reads_well(value: Ratio, kind: Kind, tolerance: Tolerance, denominator: Denominator) -> Bool {
+  claim if tolerance.is_zero() and meaning.suits(value, kind, tolerance, denominator) { result }
+  claim result == meaning.rounds_well(value, kind, tolerance, denominator)
 
-  not is_misleading(value, round(value, denominator).numerator, denominator)
-    and fits(value, tolerance, denominator)
+  not is_misleading(value, kind, round(value, denominator).numerator, denominator)
+    and fits(value, kind, tolerance, denominator)
 }

@@ -3,7 +3,7 @@
 part proofs/denominators
 
 import ./meaning
-import ./ratio { Allowance, Denominator, Ratio, Tolerance, allowance }
+import ./ratio { Allowance, Denominator, Kind, Ratio, Tolerance, allowance }
 import ./rounding { all_fit, fits, round, round_honestly }
 import ./search { Interval, simplest_in }
 
@@ -18,27 +18,34 @@ pub spec fn allows(denominators: Denominators, denominator: Int) -> Bool {
 }
 
 // Returns the smallest allowed denominator that suits every value.
-pub fn smallest(values: [Ratio], tolerance: Tolerance, denominators: Denominators) -> Denominator? {
-  claim is_smallest(result, values, tolerance, denominators)
+pub fn smallest(
+  values: [Ratio],
+  kind: Kind,
+  tolerance: Tolerance,
+  denominators: Denominators,
+) -> Denominator? {
+  claim is_smallest(result, values, kind, tolerance, denominators)
 
   match denominators {
-    :one_of(listed) => listed.filter(denominator => all_fit(values, tolerance, denominator)).min()
-    :up_to(largest) if tolerance.is_zero() => least_common(values, tolerance, largest)
-    :up_to(largest) => smallest_up_to(values, tolerance, largest)
+    :one_of(listed) =>
+      listed.filter(denominator => all_fit(values, kind, tolerance, denominator)).min()
+    :up_to(largest) if tolerance.is_zero() => least_common(values, kind, tolerance, largest)
+    :up_to(largest) => smallest_up_to(values, kind, tolerance, largest)
   }
 }
 
 spec fn is_smallest(
   answer: Denominator?,
   values: [Ratio],
+  kind: Kind,
   tolerance: Tolerance,
   denominators: Denominators,
 ) -> Bool {
   (if answer is some(found) {
-    allows(denominators, found) and meaning.suits_all(values, tolerance, found)
+    allows(denominators, found) and meaning.suits_all(values, kind, tolerance, found)
   })
     and every other: Denominator {
-      if allows(denominators, other) and meaning.suits_all(values, tolerance, other) {
+      if allows(denominators, other) and meaning.suits_all(values, kind, tolerance, other) {
         answer is some(found) and found <= other
       }
     }
@@ -46,19 +53,24 @@ spec fn is_smallest(
 
 // Continued fractions answer this for one value, so the first try then succeeds. No such shortcut
 // is known for several, and the tries go on from the most that any of them needs alone.
-fn smallest_up_to(values: [Ratio], tolerance: Tolerance, largest: Denominator) -> Denominator? {
-  claim is_smallest(result, values, tolerance, :up_to(largest))
+fn smallest_up_to(
+  values: [Ratio],
+  kind: Kind,
+  tolerance: Tolerance,
+  largest: Denominator,
+) -> Denominator? {
+  claim is_smallest(result, values, kind, tolerance, :up_to(largest))
 
   var denominator: Denominator = 1
   for value in values {
-    denominator = max(denominator, smallest_alone(value, tolerance))
+    denominator = max(denominator, smallest_alone(value, kind, tolerance))
   }
 
   if denominator > largest { return none }
 
   loop {
     invariant every other: Denominator {
-      if meaning.suits_all(values, tolerance, other) { denominator <= other }
+      if meaning.suits_all(values, kind, tolerance, other) { denominator <= other }
     }
 
     decreases largest - denominator
@@ -67,9 +79,9 @@ fn smallest_up_to(values: [Ratio], tolerance: Tolerance, largest: Denominator) -
     before = denominator
     for at, value in values {
       invariant before <= denominator <= largest
-      invariant denominator > before or meaning.suits_all(values[..at], tolerance, before)
+      invariant denominator > before or meaning.suits_all(values[..at], kind, tolerance, before)
 
-      denominator = try next_to_suit(value, tolerance, denominator, largest)
+      denominator = try next_to_suit(value, kind, tolerance, denominator, largest)
     }
 
     if denominator == before { return denominator }
@@ -79,30 +91,31 @@ fn smallest_up_to(values: [Ratio], tolerance: Tolerance, largest: Denominator) -
 // Returns the smallest denominator from `first` to `largest` that suits the value.
 fn next_to_suit(
   value: Ratio,
+  kind: Kind,
   tolerance: Tolerance,
   first: Denominator,
   largest: Denominator,
 ) -> Denominator? {
   proved require first <= largest
   claim if result is some(found) {
-    first <= found <= largest and meaning.suits(value, tolerance, found)
+    first <= found <= largest and meaning.suits(value, kind, tolerance, found)
   }
 
   claim every other: Denominator {
-    if first <= other <= largest and meaning.suits(value, tolerance, other) {
+    if first <= other <= largest and meaning.suits(value, kind, tolerance, other) {
       result is some(found) and found <= other
     }
   }
 
   var denominator = first
-  while not fits(value, tolerance, denominator) {
+  while not fits(value, kind, tolerance, denominator) {
     invariant every other: Denominator {
-      if first <= other < denominator { not meaning.suits(value, tolerance, other) }
+      if first <= other < denominator { not meaning.suits(value, kind, tolerance, other) }
     }
 
     decreases largest - denominator
 
-    step = safe_step(value, tolerance, denominator)
+    step = safe_step(value, kind, tolerance, denominator)
     if step > largest - denominator { return none }
     denominator += Int(step)
   }
@@ -114,11 +127,13 @@ fn next_to_suit(
 //
 // Adding 1 to it changes the value's gap by at most its distance from a whole number, and adds one
 // allowance to the gap that's allowed. Both are tiny for a small chance, so its steps are long.
-fn safe_step(value: Ratio, tolerance: Tolerance, denominator: Denominator) -> i128 {
-  proved require not meaning.suits(value, tolerance, denominator)
+fn safe_step(value: Ratio, kind: Kind, tolerance: Tolerance, denominator: Denominator) -> i128 {
+  proved require not meaning.suits(value, kind, tolerance, denominator)
   claim result >= 1
   claim every other: Denominator {
-    if denominator <= other < denominator + result { not meaning.suits(value, tolerance, other) }
+    if denominator <= other < denominator + result {
+      not meaning.suits(value, kind, tolerance, other)
+    }
   }
 
   rest = value.numerator.floor_mod(value.denominator)
@@ -128,27 +143,27 @@ fn safe_step(value: Ratio, tolerance: Tolerance, denominator: Denominator) -> i1
   if denominator == 1 or drift > value.denominator / 16 { return 1 }
 
   allowed = allowance(value, tolerance)
-  nearest = round_honestly(value, denominator)
-  prove not meaning.is_acceptable(value, tolerance, nearest.numerator, denominator)
+  nearest = round_honestly(value, kind, denominator)
+  prove not meaning.is_acceptable(value, kind, tolerance, nearest.numerator, denominator)
   shortfall = nearest.excess.abs() * allowed.parts - allowed.size * denominator
   gain = i128(drift) * allowed.parts + allowed.size
 
   spec whole = round(value, 1).numerator
   prove drift == gap(value, whole, 1)
   prove shortfall > 0
-  prove not meaning.is_acceptable(value, tolerance, whole * denominator, denominator)
+  prove not meaning.is_acceptable(value, kind, tolerance, whole * denominator, denominator)
   prove gain > 0
 
   // A later denominator only suits the value once its gains have made up the shortfall.
   prove every other: Denominator {
     every top: i128 {
-      if denominator <= other and meaning.is_acceptable(value, tolerance, top, other) {
+      if denominator <= other and meaning.is_acceptable(value, kind, tolerance, top, other) {
         shortfall <= (other - denominator) * gain
       }
     }
   } by {
-    if denominator <= other and meaning.is_acceptable(value, tolerance, top, other) {
-      gap_closes_slowly(value, whole, nearest.numerator, denominator, top, other)
+    if denominator <= other and meaning.is_acceptable(value, kind, tolerance, top, other) {
+      gap_closes_slowly(value, kind, whole, nearest.numerator, denominator, top, other)
       prove gap(value, top, other) * allowed.parts <= allowed.size * other
       prove nearest.excess.abs() <= gap(value, top, other) + (other - denominator) * drift
       prove nearest.excess.abs() * allowed.parts
@@ -160,23 +175,28 @@ fn safe_step(value: Ratio, tolerance: Tolerance, denominator: Denominator) -> i1
 }
 
 // With no tolerance, the answer is a least common multiple, which may be far too large to count to.
-fn least_common(values: [Ratio], tolerance: Tolerance, largest: Denominator) -> Denominator? {
+fn least_common(
+  values: [Ratio],
+  kind: Kind,
+  tolerance: Tolerance,
+  largest: Denominator,
+) -> Denominator? {
   proved require tolerance.is_zero()
-  claim is_smallest(result, values, tolerance, :up_to(largest))
+  claim is_smallest(result, values, kind, tolerance, :up_to(largest))
 
   var common: Denominator = 1
   for at, value in values {
     invariant common <= largest
     invariant every other: Denominator {
-      meaning.suits_all(values[..at], tolerance, other) == (other % common == 0)
+      meaning.suits_all(values[..at], kind, tolerance, other) == (other % common == 0)
     }
 
-    own = smallest_alone(value, tolerance)
+    own = smallest_alone(value, kind, tolerance)
     multiple = least_common_multiple(common, own)
     prove every other: Denominator {
-      meaning.suits(value, tolerance, other) == (other % own == 0)
+      meaning.suits(value, kind, tolerance, other) == (other % own == 0)
     } by {
-      exact_denominators_are_multiples(value, tolerance, own, other)
+      exact_denominators_are_multiples(value, kind, tolerance, own, other)
     }
 
     if multiple > largest { return none }
@@ -201,45 +221,49 @@ fn least_common_multiple(a: Denominator, b: Denominator) -> i128 {
 }
 
 // There's always one, since the value's own denominator will do.
-fn smallest_alone(value: Ratio, tolerance: Tolerance) -> Denominator {
-  claim meaning.suits(value, tolerance, result)
+fn smallest_alone(value: Ratio, kind: Kind, tolerance: Tolerance) -> Denominator {
+  claim meaning.suits(value, kind, tolerance, result)
   claim every other: Denominator {
-    if meaning.suits(value, tolerance, other) { result <= other }
+    if meaning.suits(value, kind, tolerance, other) { result <= other }
   }
 
-  if fits(value, tolerance, 1) { return 1 }
+  if fits(value, kind, tolerance, 1) { return 1 }
 
   // No whole number will do, so the answer lies between the two that are next to the value.
-  interval = fractional_parts(value, tolerance)
+  interval = fractional_parts(value, kind, tolerance)
   found = simplest_in(interval)
 
   spec whole = whole_below(value)
   prove found.bottom <= value.denominator by {
-    interval_is_what_is_acceptable(value, tolerance, interval, value.numerator, value.denominator)
+    interval_is_what_is_acceptable(
+      value, kind, tolerance, interval, value.numerator, value.denominator,
+    )
   }
 
   spec top = whole * found.bottom + found.top
-  prove meaning.is_acceptable(value, tolerance, top, found.bottom)
+  prove meaning.is_acceptable(value, kind, tolerance, top, found.bottom) by {
+    interval_is_what_is_acceptable(value, kind, tolerance, interval, top, found.bottom)
+  }
 
   // The search has missed nothing.
   prove every other: Denominator {
     every other_top: i128 {
-      if meaning.is_acceptable(value, tolerance, other_top, other) { found.bottom <= other }
+      if meaning.is_acceptable(value, kind, tolerance, other_top, other) { found.bottom <= other }
     }
   } by {
     // Every acceptable fraction is in the interval.
-    interval_is_what_is_acceptable(value, tolerance, interval, other_top, other)
+    interval_is_what_is_acceptable(value, kind, tolerance, interval, other_top, other)
   }
 
   Denominator(found.bottom)
 }
 
 // Returns the numbers that are within the tolerance, less the whole number below the value.
-fn fractional_parts(value: Ratio, tolerance: Tolerance) -> Interval {
-  proved require not meaning.suits(value, tolerance, 1)
+fn fractional_parts(value: Ratio, kind: Kind, tolerance: Tolerance) -> Interval {
+  proved require not meaning.suits(value, kind, tolerance, 1)
   claim is_window(result, value, allowance(value, tolerance))
 
-  prove not meaning.is_acceptable(value, tolerance, whole_below(value), 1)
+  prove not meaning.is_acceptable(value, kind, tolerance, whole_below(value), 1)
   allowed = allowance(value, tolerance)
   scale = i128(value.denominator) * allowed.parts
   middle = i128(value.numerator.floor_mod(value.denominator)) * allowed.parts

@@ -3,7 +3,7 @@
 
 part proofs/meaning
 
-import ./ratio { Denominator, Ratio, Tolerance }
+import ./ratio { Denominator, Kind, Ratio, Tolerance }
 
 // The value minus the fraction, times both of their denominators.
 pub spec fn excess(value: Ratio, top: Int, bottom: Int) -> Int {
@@ -22,48 +22,54 @@ pub spec fn is_within(value: Ratio, tolerance: Tolerance, top: Int, bottom: Int)
   }
 }
 
-// A value between none and all is shown between them too.
-pub spec fn is_honest(value: Ratio, top: Int, bottom: Int) -> Bool {
-  if 0 < value.numerator < value.denominator { 0 < top < bottom }
+// A value between 0 and 1 is shown as more than 0, and if it's a chance, as less than 1.
+pub spec fn is_honest(value: Ratio, kind: Kind, top: Int, bottom: Int) -> Bool {
+  if 0 < value.numerator < value.denominator { 0 < top and (kind == :amount or top < bottom) }
 }
 
-pub spec fn is_acceptable(value: Ratio, tolerance: Tolerance, top: Int, bottom: Int) -> Bool {
-  is_honest(value, top, bottom) and is_within(value, tolerance, top, bottom)
+pub spec fn is_acceptable(
+  value: Ratio,
+  kind: Kind,
+  tolerance: Tolerance,
+  top: Int,
+  bottom: Int,
+) -> Bool {
+  is_honest(value, kind, top, bottom) and is_within(value, tolerance, top, bottom)
 }
 
 // Whether the value can be shown over this denominator at all.
-pub spec fn suits(value: Ratio, tolerance: Tolerance, bottom: Int) -> Bool {
-  any top: i128 { is_acceptable(value, tolerance, top, bottom) }
+pub spec fn suits(value: Ratio, kind: Kind, tolerance: Tolerance, bottom: Int) -> Bool {
+  any top: i128 { is_acceptable(value, kind, tolerance, top, bottom) }
 }
 
-pub spec fn suits_all(values: [Ratio], tolerance: Tolerance, bottom: Int) -> Bool {
-  every value in values { suits(value, tolerance, bottom) }
+pub spec fn suits_all(values: [Ratio], kind: Kind, tolerance: Tolerance, bottom: Int) -> Bool {
+  every value in values { suits(value, kind, tolerance, bottom) }
 }
 
 // No honest fraction with this denominator is closer to the value.
-pub spec fn is_closest(value: Ratio, top: Int, bottom: Int) -> Bool {
+pub spec fn is_closest(value: Ratio, kind: Kind, top: Int, bottom: Int) -> Bool {
   every other: i128 {
-    if is_honest(value, other, bottom) {
+    if is_honest(value, kind, other, bottom) {
       size_of(excess(value, top, bottom)) <= size_of(excess(value, other, bottom))
     }
   }
 }
 
 // No honest fraction with this denominator is just as close, and farther from zero.
-pub spec fn breaks_ties_outward(value: Ratio, top: Int, bottom: Int) -> Bool {
+pub spec fn breaks_ties_outward(value: Ratio, kind: Kind, top: Int, bottom: Int) -> Bool {
   every other: i128 {
-    if is_honest(value, other, bottom) and size_of(other) > size_of(top) {
+    if is_honest(value, kind, other, bottom) and size_of(other) > size_of(top) {
       size_of(excess(value, top, bottom)) < size_of(excess(value, other, bottom))
     }
   }
 }
 
-// The miss is at most a fifth of the distance from the fraction to 0, and for a value between 0
+// The miss is at most a fifth of the distance from the fraction to 0, and for a chance between 0
 // and 1, to 1 too.
-pub spec fn is_near(value: Ratio, top: Int, bottom: Int) -> Bool {
+pub spec fn is_near(value: Ratio, kind: Kind, top: Int, bottom: Int) -> Bool {
   five_misses = 5 * size_of(excess(value, top, bottom))
   five_misses <= size_of(top) * value.denominator
-    and if 0 < value.numerator < value.denominator {
+    and if kind == :chance and 0 < value.numerator < value.denominator {
       five_misses <= size_of(top - bottom) * value.denominator
     }
 }
@@ -88,24 +94,34 @@ spec fn is_rounded(value: Ratio, top: Int, bottom: Int) -> Bool {
 }
 
 // Rounding in the usual way is within the tolerance, and gives neither none nor all.
-pub spec fn rounds_well(value: Ratio, tolerance: Tolerance, bottom: Int) -> Bool {
+pub spec fn rounds_well(value: Ratio, kind: Kind, tolerance: Tolerance, bottom: Int) -> Bool {
   any top: i128 {
-    is_rounded(value, top, bottom) and is_acceptable(value, tolerance, top, bottom)
+    is_rounded(value, top, bottom) and is_acceptable(value, kind, tolerance, top, bottom)
   }
 }
 
 // Every value rounds well at this many places, for each of the tolerances.
-pub spec fn is_enough_places(values: [Ratio], tolerances: [Tolerance], bottom: Int) -> Bool {
+pub spec fn is_enough_places(
+  values: [Ratio],
+  kind: Kind,
+  tolerances: [Tolerance],
+  bottom: Int,
+) -> Bool {
   is_power_of_ten(bottom) and every tolerance in tolerances {
-    every value in values { rounds_well(value, tolerance, bottom) }
+    every value in values { rounds_well(value, kind, tolerance, bottom) }
   }
 }
 
 // Either these places are enough or there are 18 of them, and no fewer would be enough.
-spec fn is_fewest_places(values: [Ratio], tolerances: [Tolerance], bottom: Int) -> Bool {
-  (is_enough_places(values, tolerances, bottom) or bottom == 1_000_000_000_000_000_000)
+spec fn is_fewest_places(
+  values: [Ratio],
+  kind: Kind,
+  tolerances: [Tolerance],
+  bottom: Int,
+) -> Bool {
+  (is_enough_places(values, kind, tolerances, bottom) or bottom == 1_000_000_000_000_000_000)
     and every other: Denominator {
-      if is_enough_places(values, tolerances, other) { bottom <= other }
+      if is_enough_places(values, kind, tolerances, other) { bottom <= other }
     }
 }
 
@@ -124,11 +140,16 @@ pub spec fn a_thousandth() -> Tolerance { :absolute(Ratio { numerator: 1, denomi
 
 // Decimals have the fewest places that are enough. If they have to be exact and can't be, they have
 // the fewest that are enough for both 0.1% and 0.001.
-pub spec fn has_right_places(values: [Ratio], tolerance: Tolerance, bottom: Int) -> Bool {
-  is_possible = any other: Denominator { is_enough_places(values, [tolerance], other) }
+pub spec fn has_right_places(
+  values: [Ratio],
+  kind: Kind,
+  tolerance: Tolerance,
+  bottom: Int,
+) -> Bool {
+  is_possible = any other: Denominator { is_enough_places(values, kind, [tolerance], other) }
   if allows_no_miss(tolerance) and not is_possible {
-    is_fewest_places(values, [a_tenth_of_a_percent(), a_thousandth()], bottom)
+    is_fewest_places(values, kind, [a_tenth_of_a_percent(), a_thousandth()], bottom)
   } else {
-    is_fewest_places(values, [tolerance], bottom)
+    is_fewest_places(values, kind, [tolerance], bottom)
   }
 }

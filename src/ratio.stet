@@ -34,6 +34,13 @@ pub fn Ratio.new(numerator: Int, denominator: Int) -> Ratio fails RatioError {
 // Whether the ratio is more than none and less than all.
 pub fn Ratio.is_partial(self) -> Bool { 0 < @numerator < @denominator }
 
+// What the caller's values stand for. One between 0 and 1 is never shown as 0, and may only be
+// shown as 1 if it's an amount.
+pub type Kind = chance | amount
+
+// Whether the ratio has to be told from all, as well as from none.
+pub fn Ratio.is_partial_chance(self, kind: Kind) -> Bool { kind == :chance and @is_partial() }
+
 pub type Margin = Ratio where it.numerator >= 0
 
 // How far a result may be from the value: not at all, by a fixed amount, or by a share of the

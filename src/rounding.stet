@@ -1,7 +1,7 @@
 // Puts a value over a given denominator.
 
 import ./meaning
-import ./ratio { Denominator, Ratio, Tolerance, allowance }
+import ./ratio { Denominator, Kind, Ratio, Tolerance, allowance }
 
 // `excess` is what the value has over the fraction, in parts of the product of their denominators.
 pub data Rounding { numerator: i128, excess: i128 }
@@ -25,21 +25,21 @@ pub fn round(value: Ratio, denominator: Denominator) -> Rounding {
   }
 }
 
-// Whether this numerator would make a partial value read as none or as all.
-pub fn is_misleading(value: Ratio, numerator: i128, denominator: Denominator) -> Bool {
-  value.is_partial() and (numerator == 0 or numerator == denominator)
+// Whether this numerator would make a partial value read as none, or a partial chance as all.
+pub fn is_misleading(value: Ratio, kind: Kind, numerator: i128, denominator: Denominator) -> Bool {
+  value.is_partial() and (numerator == 0 or (kind == :chance and numerator == denominator))
 }
 
-// Returns the nearest numerator that isn't misleading. A partial value has none over 1.
-pub fn round_honestly(value: Ratio, denominator: Denominator) -> Rounding {
-  require denominator > 1 or not value.is_partial()
+// Returns the nearest numerator that isn't misleading. A partial chance has none over 1.
+pub fn round_honestly(value: Ratio, kind: Kind, denominator: Denominator) -> Rounding {
+  require denominator > 1 or not value.is_partial_chance(kind)
   claim result.excess == meaning.excess(value, result.numerator, denominator)
-  claim meaning.is_honest(value, result.numerator, denominator)
-  claim meaning.is_closest(value, result.numerator, denominator)
-  claim meaning.breaks_ties_outward(value, result.numerator, denominator)
+  claim meaning.is_honest(value, kind, result.numerator, denominator)
+  claim meaning.is_closest(value, kind, result.numerator, denominator)
+  claim meaning.breaks_ties_outward(value, kind, result.numerator, denominator)
 
   nearest = round(value, denominator)
-  if not is_misleading(value, nearest.numerator, denominator) { return nearest }
+  if not is_misleading(value, kind, nearest.numerator, denominator) { return nearest }
 
   // The next numerator on the value's side is the closest one that's left.
   if nearest.excess > 0 {
@@ -50,20 +50,25 @@ pub fn round_honestly(value: Ratio, denominator: Denominator) -> Rounding {
 }
 
 // Whether some fraction with this denominator is within the tolerance, and isn't misleading.
-pub fn fits(value: Ratio, tolerance: Tolerance, denominator: Denominator) -> Bool {
-  claim result == meaning.suits(value, tolerance, denominator)
+pub fn fits(value: Ratio, kind: Kind, tolerance: Tolerance, denominator: Denominator) -> Bool {
+  claim result == meaning.suits(value, kind, tolerance, denominator)
 
-  if denominator == 1 and value.is_partial() { return false }
+  if denominator == 1 and value.is_partial_chance(kind) { return false }
   allowed = allowance(value, tolerance)
-  gap = round_honestly(value, denominator).excess.abs()
+  gap = round_honestly(value, kind, denominator).excess.abs()
 
   // A product that overflows is larger than any gap.
   limit = allowed.size.checked_mul(denominator) else return true
   gap * allowed.parts <= limit
 }
 
-pub fn all_fit(values: [Ratio], tolerance: Tolerance, denominator: Denominator) -> Bool {
-  claim result == meaning.suits_all(values, tolerance, denominator)
+pub fn all_fit(
+  values: [Ratio],
+  kind: Kind,
+  tolerance: Tolerance,
+  denominator: Denominator,
+) -> Bool {
+  claim result == meaning.suits_all(values, kind, tolerance, denominator)
 
-  values.all(value => fits(value, tolerance, denominator))
+  values.all(value => fits(value, kind, tolerance, denominator))
 }

@@ -4,7 +4,7 @@ import ./ratio { Denominator, Ratio }
 
 // Writes a fraction as it's given, without reducing it.
 fn exactly(numerator: Int, denominator: Denominator, style: Style) -> Text {
-  over(Ratio { numerator, denominator }, denominator, false).write(style)
+  over(Ratio { numerator, denominator }, :chance, denominator, false).write(style)
 }
 
 test "mixed numbers" {
@@ -59,19 +59,19 @@ test "chances" {
 test "a value that can't be a chance is written in words" {
   expect exactly(3, 2, :chance) == "one and a half"
   expect exactly(-1, 3, :chance) == "minus one third"
-  expect over(Ratio(1001, 1000), 1, false).write(:chance) == "just over one"
+  expect over(Ratio(1001, 1000), :chance, 1, false).write(:chance) == "just over one"
 }
 
 test "a decimal keeps all of its places, in every style" {
   style = each(Style.all)
-  expect over(Ratio(-1, 20), 1000, true).write(style) == "-0.050"
-  expect over(Ratio(1999, 1000), 10, true).write(style) == "nearly 2.0"
-  expect over(Ratio(3, 1), 1, true).write(style) == "3"
+  expect over(Ratio(-1, 20), :chance, 1000, true).write(style) == "-0.050"
+  expect over(Ratio(1999, 1000), :chance, 10, true).write(style) == "nearly 2.0"
+  expect over(Ratio(3, 1), :chance, 1, true).write(style) == "3"
 }
 
 fn in_halves(hundredths: [Int], hedging: Hedging) -> List<Text> {
   hundredths.map(numerator => {
-    over(Ratio { numerator, denominator: 100 }, 2, false).write(:mixed, hedging)
+    over(Ratio { numerator, denominator: 100 }, :chance, 2, false).write(:mixed, hedging)
   })
 }
 
@@ -88,7 +88,7 @@ test "only a near miss can be called about" {
   ]
 }
 
-expect "{over(Ratio(276, 100), 4, false)}" == "just over 2 3/4"
+expect "{over(Ratio(276, 100), :chance, 4, false)}" == "just over 2 3/4"
 
 test "every fraction character means what Unicode says that it does" {
   var singles = 0

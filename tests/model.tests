@@ -1,6 +1,6 @@
 // Compares the package with a slow search that's written from the spec, and shares no code with it.
 
-import fractions { Approximation, Denominator, Denominators, Hedge, Ratio, Tolerance }
+import fractions { Approximation, Denominator, Denominators, Hedge, Kind, Ratio, Tolerance }
 
 type Top = Int where -60 <= it <= 60
 type Bottom = Int where 1 <= it <= 40
@@ -19,13 +19,16 @@ fn gap(value: Value, top: Int, bottom: Int) -> Int {
   (top * value.bottom - value.top * bottom).abs()
 }
 
-fn misleads(value: Value, top: Int, bottom: Int) -> Bool {
-  0 < value.top < value.bottom and (top <= 0 or top >= bottom)
+fn misleads(value: Value, kind: Kind, top: Int, bottom: Int) -> Bool {
+  match kind {
+    :chance => 0 < value.top < value.bottom and (top <= 0 or top >= bottom)
+    :amount => value.top > 0 and top <= 0
+  }
 }
 
-fn would_do(value: Value, limit: Limit, top: Int, bottom: Int) -> Bool {
+fn would_do(value: Value, kind: Kind, limit: Limit, top: Int, bottom: Int) -> Bool {
   base = if limit.is_relative { value.top.abs() } else { value.bottom }
-  not misleads(value, top, bottom)
+  not misleads(value, kind, top, bottom)
     and gap(value, top, bottom) * 1000 <= limit.thousandths * base * bottom
 }
 
@@ -37,55 +40,56 @@ fn nearest(value: Value, tops: [Int], bottom: Int) -> Int {
   tops.min_by(top => (gap(value, top, bottom), -top.abs())) else panic("there's no numerator")
 }
 
-fn any_would_do(value: Value, limit: Limit, bottom: Int) -> Bool {
-  tops_around(value, bottom).any(top => would_do(value, limit, top, bottom))
+fn any_would_do(value: Value, kind: Kind, limit: Limit, bottom: Int) -> Bool {
+  tops_around(value, bottom).any(top => would_do(value, kind, limit, top, bottom))
 }
 
-fn slow_smallest(values: [Value], limit: Limit, allowed: [Int]) -> Int? {
-  allowed.sorted().first_where(bottom => values.all(value => any_would_do(value, limit, bottom)))
+fn slow_smallest(values: [Value], kind: Kind, limit: Limit, allowed: [Int]) -> Int? {
+  allowed.sorted()
+    .first_where(bottom => values.all(value => any_would_do(value, kind, limit, bottom)))
 }
 
 // Five places are enough for these values, if any number is: 1/32 needs the most.
-fn slow_decimal(values: [Value], limits: [Limit]) -> Int? {
+fn slow_decimal(values: [Value], kind: Kind, limits: [Limit]) -> Int? {
   [1, 10, 100, 1000, 10_000, 100_000].first_where(bottom => values.all(value => {
     top = nearest(value, tops_around(value, bottom), bottom)
-    limits.all(limit => would_do(value, limit, top, bottom))
+    limits.all(limit => would_do(value, kind, limit, top, bottom))
   }))
 }
 
 // The result keeps to all of `limits`, which are 0.1% and 0.001 if it should be exact and can't be.
 data Choice { bottom: Int, is_decimal: Bool, limits: List<Limit> }
 
-fn slow_choice(values: [Value], limit: Limit, allowed: [Int]) -> Choice {
-  if slow_smallest(values, limit, allowed) is some(bottom) {
+fn slow_choice(values: [Value], kind: Kind, limit: Limit, allowed: [Int]) -> Choice {
+  if slow_smallest(values, kind, limit, allowed) is some(bottom) {
     return Choice { bottom, is_decimal: false, limits: [limit] }
   }
 
-  if slow_decimal(values, [limit]) is some(bottom) {
+  if slow_decimal(values, kind, [limit]) is some(bottom) {
     return Choice { bottom, is_decimal: true, limits: [limit] }
   }
 
   expect limit.thousandths == 0
   rough = [true, false].map(is_relative => Limit { thousandths: 1, is_relative })
-  bottom = slow_decimal(values, rough) else panic("five places aren't enough")
+  bottom = slow_decimal(values, kind, rough) else panic("five places aren't enough")
   Choice { bottom, is_decimal: true, limits: rough }
 }
 
-fn check(shown: Approximation, value: Value, expected: Choice) {
+fn check(shown: Approximation, value: Value, kind: Kind, expected: Choice) {
   expect (shown.denominator, shown.is_decimal) == (expected.bottom, expected.is_decimal)
   for limit in expected.limits {
-    expect would_do(value, limit, Int(shown.numerator), shown.denominator)
+    expect would_do(value, kind, limit, Int(shown.numerator), shown.denominator)
   }
 
-  honest =
-    tops_around(value, shown.denominator).filter(top => not misleads(value, top, shown.denominator))
+  honest = tops_around(value, shown.denominator)
+    .filter(top => not misleads(value, kind, top, shown.denominator))
   expect shown.numerator == nearest(value, honest, shown.denominator)
 
-  expect shown.hedge == slow_hedge(value, Int(shown.numerator), shown.denominator)
+  expect shown.hedge == slow_hedge(value, kind, Int(shown.numerator), shown.denominator)
 }
 
-fn slow_hedge(value: Value, top: Int, bottom: Int) -> Hedge {
-  landmarks: List<Int> = if 0 < value.top < value.bottom { [0, 1] } else { [0] }
+fn slow_hedge(value: Value, kind: Kind, top: Int, bottom: Int) -> Hedge {
+  landmarks: List<Int> = if kind == :chance and 0 < value.top < value.bottom { [0, 1] } else { [0] }
   is_near = landmarks.all(landmark => {
     5 * gap(value, top, bottom) <= (top - landmark * bottom).abs() * value.bottom
   })
@@ -104,24 +108,31 @@ table hedge_for(side: Int, is_near: Bool) -> Hedge {
 test "every small ratio gets the denominator that a slow search finds" {
   limit = Limit { thousandths: each(0, 1, 10, 25, 100, 300), is_relative: each(false, true) }
   largest = each(1, 7, 40)
+  kind = each(Kind.all)
   allowed = List.filled_by(largest, at => at + 1)
   for bottom in 1..=40 {
     for top in -60..=60 {
       value = Value { top, bottom }
-      shown = fractions.approximate(Ratio(top, bottom), limit.tolerance(), :up_to(largest))
-      check(shown, value, slow_choice([value], limit, allowed))
+      shown = fractions.approximate(Ratio(top, bottom), limit.tolerance(), :up_to(largest), kind)
+      check(shown, value, kind, slow_choice([value], kind, limit, allowed))
     }
   }
 }
 
-fn check_together(values: [Value], limit: Limit, denominators: Denominators, allowed: [Int]) {
+fn check_together(
+  values: [Value],
+  kind: Kind,
+  limit: Limit,
+  denominators: Denominators,
+  allowed: [Int],
+) {
   ratios = values.map(value => Ratio { numerator: value.top, denominator: value.bottom })
-  all = fractions.approximate_together(ratios, limit.tolerance(), denominators)
-  expected = slow_choice(values, limit, allowed)
+  all = fractions.approximate_together(ratios, limit.tolerance(), denominators, kind)
+  expected = slow_choice(values, kind, limit, allowed)
   expect all.size == values.size
-  for at, shown in all { check(shown, values[at], expected) }
+  for at, shown in all { check(shown, values[at], kind, expected) }
   if ratios is [ratio] {
-    expect fractions.approximate(ratio, limit.tolerance(), denominators) == all[0]
+    expect fractions.approximate(ratio, limit.tolerance(), denominators, kind) == all[0]
   }
 }
 
@@ -130,18 +141,24 @@ test "so do several, up to a largest denominator" (
   limit: Limit,
   largest: Bottom,
 ) {
-  check_together(values, limit, :up_to(largest), List.filled_by(largest, at => at + 1))
+  check_together(
+    values,
+    each(Kind.all),
+    limit,
+    :up_to(largest),
+    List.filled_by(largest, at => at + 1),
+  )
 }
 
 test "so do several, from a list" (values: List<Value>, limit: Limit, listed: List<Bottom>) {
   denominators: Denominators = :one_of(listed.map(bottom => Denominator(bottom)))
-  check_together(values, limit, denominators, listed.map(bottom => Int(bottom)))
+  check_together(values, each(Kind.all), limit, denominators, listed.map(bottom => Int(bottom)))
 }
 
-fn check_pairs(values: [Value], limit: Limit, largest: Denominator) {
+fn check_pairs(values: [Value], kind: Kind, limit: Limit, largest: Denominator) {
   for a in values {
     for b in values {
-      check_together([a, b], limit, :up_to(largest), List.filled_by(largest, at => at + 1))
+      check_together([a, b], kind, limit, :up_to(largest), List.filled_by(largest, at => at + 1))
     }
   }
 }
@@ -155,7 +172,7 @@ test "so does every small pair, as fractions and as decimals" {
     for bottom in [1, 3, 4, 8, 32, 39, 40] { values.push(Value { top, bottom }) }
   }
 
-  check_pairs(values, limit, largest)
+  check_pairs(values, each(Kind.all), limit, largest)
 }
 
 test "so does every pair next to whole numbers, where the search takes long steps" {
@@ -166,5 +183,5 @@ test "so does every pair next to whole numbers, where the search takes long step
     for top in [-bottom - 1, -1, 1, bottom - 1, bottom + 1] { values.push(Value { top, bottom }) }
   }
 
-  check_pairs(values, limit, largest)
+  check_pairs(values, each(Kind.all), limit, largest)
 }

@@ -15,15 +15,16 @@ spec fn is_window(interval: Interval, value: Ratio, allowed: Allowance) -> Bool 
 // So searching the interval is the same as searching every acceptable fraction.
 proof fn interval_is_what_is_acceptable(
   value: Ratio,
+  kind: Kind,
   tolerance: Tolerance,
   interval: Interval,
   top: i128,
   bottom: Denominator,
 ) {
-  require not meaning.suits(value, tolerance, 1)
+  require not meaning.suits(value, kind, tolerance, 1)
   require is_window(interval, value, allowance(value, tolerance))
   claim interval.contains(top - whole_below(value) * bottom, bottom)
-    == meaning.is_acceptable(value, tolerance, top, bottom)
+    == meaning.is_acceptable(value, kind, tolerance, top, bottom)
 
   allowed = allowance(value, tolerance)
   whole = whole_below(value)
@@ -34,8 +35,8 @@ proof fn interval_is_what_is_acceptable(
   within_means(value, tolerance, allowed, whole, top, bottom)
   within_means(value, tolerance, allowed, whole, whole, 1)
   within_means(value, tolerance, allowed, whole, i128(whole) + 1, 1)
-  prove not meaning.is_acceptable(value, tolerance, whole, 1)
-  prove not meaning.is_acceptable(value, tolerance, whole + 1, 1)
+  prove not meaning.is_acceptable(value, kind, tolerance, whole, 1)
+  prove not meaning.is_acceptable(value, kind, tolerance, whole + 1, 1)
   prove interval.low * bottom == max((middle - allowed.size) * bottom, 0)
   prove interval.high * bottom == min((middle + allowed.size) * bottom, interval.scale * bottom)
   prove part * interval.scale == part * value.denominator * allowed.parts
@@ -69,6 +70,7 @@ spec fn gap(value: Ratio, top: Int, bottom: Int) -> Int {
 // over the smaller denominator. That can't be closer than the closest.
 proof fn gap_closes_slowly(
   value: Ratio,
+  kind: Kind,
   whole: i128,
   top: i128,
   bottom: Denominator,
@@ -76,8 +78,8 @@ proof fn gap_closes_slowly(
   later_bottom: Denominator,
 ) {
   require 2 * gap(value, whole, 1) <= value.denominator and 1 < bottom <= later_bottom
-  require meaning.is_closest(value, top, bottom)
-  require meaning.is_honest(value, later_top, later_bottom)
+  require meaning.is_closest(value, kind, top, bottom)
+  require meaning.is_honest(value, kind, later_top, later_bottom)
 
   spec drift = (later_bottom - bottom) * gap(value, whole, 1)
   claim gap(value, top, bottom) <= gap(value, later_top, later_bottom) + drift
@@ -87,7 +89,7 @@ proof fn gap_closes_slowly(
 
   // That numerator may be misleading or out of range, but then a closer one isn't.
   honest = if 0 < value.numerator < value.denominator {
-    max(1, min(back, bottom - 1))
+    max(1, min(back, if kind == :chance { bottom - 1 } else { bottom }))
   } else {
     max(-(1 << 126), min(back, 1 << 126))
   }
@@ -98,32 +100,33 @@ proof fn gap_closes_slowly(
 // If some other denominator were exact, its remainder would be too, and that's smaller.
 proof fn exact_denominators_are_multiples(
   value: Ratio,
+  kind: Kind,
   tolerance: Tolerance,
   least: Denominator,
   other: Denominator,
 ) {
-  require tolerance.is_zero() and meaning.suits(value, tolerance, least)
+  require tolerance.is_zero() and meaning.suits(value, kind, tolerance, least)
   require every each: Denominator {
-    if meaning.suits(value, tolerance, each) { least <= each }
+    if meaning.suits(value, kind, tolerance, each) { least <= each }
   }
 
-  claim meaning.suits(value, tolerance, other) == (other % least == 0)
+  claim meaning.suits(value, kind, tolerance, other) == (other % least == 0)
 
-  exact_means(value, tolerance, least)
-  exact_means(value, tolerance, other)
+  exact_means(value, kind, tolerance, least)
+  exact_means(value, kind, tolerance, other)
   rest = other % least
   times = other / least
   top = value.numerator * least / value.denominator
-  if rest != 0 and meaning.suits(value, tolerance, other) {
-    exact_means(value, tolerance, rest)
+  if rest != 0 and meaning.suits(value, kind, tolerance, other) {
+    exact_means(value, kind, tolerance, rest)
     other_top = value.numerator * other / value.denominator
     prove value.numerator * rest == (other_top - times * top) * value.denominator
   }
 }
 
-proof fn exact_means(value: Ratio, tolerance: Tolerance, bottom: Denominator) {
+proof fn exact_means(value: Ratio, kind: Kind, tolerance: Tolerance, bottom: Denominator) {
   require tolerance.is_zero()
-  claim meaning.suits(value, tolerance, bottom)
+  claim meaning.suits(value, kind, tolerance, bottom)
     == (value.numerator * bottom % value.denominator == 0)
 
   if value.numerator * bottom % value.denominator == 0 {
