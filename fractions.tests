@@ -169,3 +169,17 @@ test "the distance to 1 plays no part in whether an amount's miss is near" {
   expect "{approximate(Ratio(91, 100), a_twentieth, :one_of([8]), :amount)}" == "just over 7/8"
   expect "{approximate(Ratio(91, 100), a_twentieth, :one_of([8]))}" == "more than 7/8"
 }
+
+test "in the chance style, an amount is written in words" {
+  (value, text) = each(
+    (Ratio(239, 240), "nearly one"),
+    (Ratio(0, 1), "zero"),
+    (Ratio(1, 1), "one"),
+    (Ratio(2, 3), "two thirds"),
+    (Ratio(-1, 2), "minus one half"),
+  )
+
+  expect approximate(value, a_fiftieth, :up_to(100), :amount).write(:chance) == text
+  expect approximate(Ratio(91, 100), :absolute(Ratio(1, 20)), :one_of([8]), :amount).write(:chance)
+    == "just over seven eighths"
+}

@@ -42,6 +42,7 @@ fn number(shown: Approximation, style: Style) -> Text {
     :mixed => digits.mixed(parts)
     :characters => digits.characters(parts)
     :words => words.words(parts)
+    :chance if shown.kind == :amount => words.words(parts)
     :chance => chance(shown.value, parts) else words.words(parts)
   }
 }

@@ -1,7 +1,7 @@
 // Reads each text back as a person would, and checks that it tells the truth about the value.
 
 import big { Integer }
-import fractions { Approximation, Denominators, Hedging, Ratio, Style, Tolerance }
+import fractions { Approximation, Denominators, Hedging, Kind, Ratio, Style, Tolerance }
 import unicode
 
 // `side` is 1 if the words say that the value is larger than the number, -1 if smaller, and 0 if
@@ -109,22 +109,23 @@ fn compare(top: i128, bottom: i128, other_top: i128, other_bottom: i128) -> Int 
   left.compare(Integer.from_i128(other_top).mul(Integer.from_i128(bottom)))
 }
 
-fn is_near(value: Ratio, top: i128, bottom: i128) -> Bool {
+fn is_near(value: Ratio, kind: Kind, top: i128, bottom: i128) -> Bool {
   // The miss and each distance are multiplied by both denominators.
   scale = Integer.from_i128(value.denominator)
   number = Integer.from_i128(top).mul(scale)
   miss = Integer.from_i128(value.numerator * bottom).sub(number).abs()
-  landmarks: List<i128> = if 0 < value.numerator < value.denominator { [0, 1] } else { [0] }
+  is_chance = kind == :chance and 0 < value.numerator < value.denominator
+  landmarks: List<i128> = if is_chance { [0, 1] } else { [0] }
   landmarks.all(landmark => {
     distance = Integer.from_i128(top - landmark * bottom).mul(scale).abs()
     miss.mul(Integer.from_i128(5)).compare(distance) <= 0
   })
 }
 
-fn check_hedge(reading: Reading, value: Ratio, hedging: Hedging) {
+fn check_hedge(reading: Reading, value: Ratio, kind: Kind, hedging: Hedging) {
   Reading { phrase, top, bottom } = reading
   side = compare(value.numerator, value.denominator, top, bottom)
-  expect phrase.is_near == is_near(value, top, bottom)
+  expect phrase.is_near == is_near(value, kind, top, bottom)
   if side == 0 {
     expect phrase == :plain
   } else if hedging == :about and phrase.is_near {
@@ -155,6 +156,7 @@ fn check_style(shown: Approximation, style: Style) {
     :characters => expect text.is_ascii() != has_fraction
     :words if is_long => expect text == shown.write(:mixed)
     :words => expect not has_digits(text)
+    :chance if shown.kind == :amount => expect text == shown.write(:words)
     :chance if numerator == 0 => expect text == "none"
     :chance if numerator == denominator => expect text == "all"
     :chance if 0 < numerator < denominator =>
@@ -172,8 +174,9 @@ fn check(shown: Approximation) {
       Reading { top, bottom, .. } = reading
       expect compare(top, bottom, shown.numerator, shown.denominator) == 0
       expect top % bottom == 0 or bottom == shown.denominator
-      if 0 < numerator < denominator { expect 0 < top < bottom }
-      check_hedge(reading, shown.value, hedging)
+      if numerator > 0 { expect top > 0 }
+      if shown.kind == :chance and 0 < numerator < denominator { expect top < bottom }
+      check_hedge(reading, shown.value, shown.kind, hedging)
     }
   }
 }
@@ -182,16 +185,18 @@ test "any text says the number that was chosen, the side that the value is on, a
   value: Ratio,
   tolerance: Tolerance,
   denominators: Denominators,
+  kind: Kind,
 ) {
-  check(fractions.approximate(value, tolerance, denominators))
+  check(fractions.approximate(value, tolerance, denominators, kind))
 }
 
 test "so does the text of each number that has words, and of the first that don't" {
+  kind = each(Kind.all)
   for denominator in 1..=101 {
     for whole in [0, 1, -1, -denominator] {
       for part in 0..denominator {
         value = Ratio(whole * denominator + part, denominator)
-        check(fractions.approximate(value, :exact, :one_of([denominator])))
+        check(fractions.approximate(value, :exact, :one_of([denominator]), kind))
       }
     }
   }
@@ -199,18 +204,21 @@ test "so does the text of each number that has words, and of the first that don'
 
 test "so does the text of each miss, on both sides of the line between near and far" {
   denominators = each(Denominators.one_of([]), :one_of([1, 2]), :one_of([4]), :one_of([10]))
+  kind = each(Kind.all)
   for two_hundredths in -500..=500 {
-    check(fractions.approximate(Ratio(two_hundredths, 200), :absolute(Ratio(1, 1)), denominators))
+    value = Ratio(two_hundredths, 200)
+    check(fractions.approximate(value, :absolute(Ratio(1, 1)), denominators, kind))
   }
 }
 
 test "so does the text of the most extreme values" {
+  kind = each(Kind.all)
   most = Int.max_value()
   value = Ratio(each(Int.min_value(), -1, 1, most - 1, most), each(1, 3, most - 1, most))
   margin = each(Ratio(0, 1), Ratio(1, most), Ratio(1, 100), Ratio(most, 1))
   for tolerance in [Tolerance.absolute(margin), Tolerance.relative(margin)] {
     for denominators in [Denominators.up_to(1), :up_to(most), :one_of([]), :one_of([most])] {
-      check(fractions.approximate(value, tolerance, denominators))
+      check(fractions.approximate(value, tolerance, denominators, kind))
     }
   }
 }
