@@ -1,6 +1,6 @@
 // Searches whose answers are far too large to count up to. A slow one fails by running out of time.
 
-import fractions { Denominator, Ratio, Tolerance }
+import fractions { Denominator, Kind, Ratio, Tolerance }
 import random
 
 type Thousandths = Int where 1 <= it <= 1000
@@ -14,7 +14,10 @@ test "any values are quick within 0.1% or more" (
 ) {
   margin = Ratio(thousandths, 1000)
   for tolerance in [Tolerance.absolute(margin), Tolerance.relative(margin)] {
-    expect fractions.approximate_together(values, tolerance, :up_to(largest)).size == values.size
+    for kind in Kind.all {
+      all = fractions.approximate_together(values, tolerance, :up_to(largest), kind)
+      expect all.size == values.size
+    }
   }
 }
 
@@ -22,8 +25,10 @@ const scales = [1000, 1_000_000_000, 1_000_000_000_000_000]
 
 // The values have one denominator already, so the answer is a fraction with no larger a one.
 fn check(values: [Ratio], tolerance: Tolerance) {
-  for shown in fractions.approximate_together(values, tolerance, :up_to(Int.max_value())) {
-    expect not shown.is_decimal and shown.denominator <= shown.value.denominator
+  for kind in Kind.all {
+    for shown in fractions.approximate_together(values, tolerance, :up_to(Int.max_value()), kind) {
+      expect not shown.is_decimal and shown.denominator <= shown.value.denominator
+    }
   }
 }
 
@@ -58,7 +63,8 @@ fn many_chances(seed: u64, powers: Int) -> List<Ratio> {
 }
 
 fn check_many(chances: [Ratio]) {
-  all = fractions.approximate_together(chances, :relative(Ratio(1, 1000)), :up_to(Int.max_value()))
+  tolerance: Tolerance = :relative(Ratio(1, 1000))
+  all = fractions.approximate_together(chances, tolerance, :up_to(Int.max_value()), each(Kind.all))
   expect all.size == chances.size and not all[0].is_decimal
 }
 
@@ -77,4 +83,13 @@ test "so is a long table in any order, however its chances are spread" {
   }
 
   check_many(chances)
+}
+
+test "so is an amount that's just short of 1, whether or not 1 is close enough" {
+  trillion = 1_000_000_000_000
+  values = [Ratio(trillion - 2, trillion), Ratio(1, 2)]
+  (leeway, denominator) = each((2, 2), (1, 333_333_333_334))
+  tolerance: Tolerance = :absolute(Ratio(leeway, trillion))
+  all = fractions.approximate_together(values, tolerance, :up_to(Int.max_value()), :amount)
+  expect all[0].denominator == denominator
 }
