@@ -22,6 +22,7 @@ These hold for amounts as they do for chances.
 - A fraction at the very edge of the tolerance is within it.
 - A fraction isn't reduced: 1/2 with only tenths allowed is 5/10. A whole number has no fraction.
 - A negative value isn't a chance, so -0.999 can be "just above -1", and -0.001 "less than 0".
+- The smallest denominator wins for an amount too, so 1/4 of a cup within 3/4 can be "less than 1".
 - A decimal is hedged like a fraction.
 - A decimal looks the same in every style. If one of several values needs one, they all get one.
 - Words are English, and are only used if each part of the number is below 100. Otherwise it's all

@@ -16,8 +16,11 @@ fn main() {
   Console.print(share.write(:words))          // nearly two thirds
   Console.print(share.write(:words, :about))  // about two thirds
 
-  cups = fractions.approximate(Ratio(661, 240), close, :one_of([2, 3, 4]))
+  cups = fractions.approximate(Ratio(661, 240), close, :one_of([2, 3, 4]), :amount)
   Console.print(cups.write(:characters))  // just over 2¾
+
+  milk = fractions.approximate(Ratio(239, 240), close, :one_of([2, 3, 4]), :amount)
+  Console.print("{milk}")  // nearly 1
 
   risk = fractions.approximate(Ratio(3, 10_000), close, :up_to(10))
   Console.print(risk.write(:chance))  // 0.0003
@@ -36,6 +39,14 @@ demo/main.stet is a longer program to start from.
 | A ratio | `Ratio(numerator, denominator)`, of any two Ints. It fails if the denominator is 0, or if moving a minus sign to the numerator overflows. |
 | A tolerance | `:absolute(ratio)`, `:relative(ratio)` for a share of the value, or `:exact`. A negative one is a caller's bug, and panics. |
 | The denominators | `:one_of([2, 4, 8])` in any order, or `:up_to(12)`. One below 1 panics too. |
+| The kind, if you like | `:chance`, which is the default, or `:amount`. It covers all of the call's values. |
+
+A value between 0 and 1 is taken to be a chance, and is never shown as 0 or as 1. If you say that it's
+an amount, it may be shown as 1, but still never as 0: a pinch isn't nothing. In the `:chance` style,
+an amount is written just as in `:words`.
+
+If you ask for an exact result, and neither a fraction nor a decimal can give it, you get a decimal
+that's within both 0.1% and 0.001. So without thirds, 3001/3 is `just over 1000.333`.
 
 For small chances, use a relative tolerance and a list of round denominators. The smallest
 denominator wins even if a larger one is exact, so 1/1000 within 5% is otherwise `nearly 1 in 953`.
@@ -57,8 +68,8 @@ denominator wins even if a larger one is exact, so 1/1000 within 5% is otherwise
 | much less | less than | below | unchanged |
 | much more | more than | above | unchanged |
 
-To word a result yourself, read its `numerator`, `denominator`, `hedge` and `is_decimal`, or call
-`split()` for its sign, whole part and proper fraction.
+To word a result yourself, read its `numerator`, `denominator`, `hedge`, `is_decimal` and `kind`, or
+call `split()` for its sign, whole part and proper fraction.
 
 ## Speed and limits
 One value takes a microsecond or two at most with `:up_to`, however large the numbers are. Several
@@ -70,21 +81,21 @@ values are quick with a tolerance of 0, or of 0.1% or more, however small they a
   3 × 10¹⁶ within a relative 0.1% is `just over 0.000000000000000033`, which is 1% out.
 
 ## What's proved
-These hold for every input, for one value or several:
+These hold for every input, for one value or several, and for chances or amounts:
 - A fraction has an allowed denominator, and is within the tolerance.
-- A value between 0 and 1 is shown as a number between them.
+- A chance between 0 and 1 is shown as a number between them, and an amount above 0 as one above 0.
 - Among the fractions that this leaves, no smaller allowed denominator is within the tolerance, and
   you only get a decimal if no allowed denominator is. The numerator is the nearest one, and a tie
   goes away from zero.
 - The sign is never wrong or lost. A negative value that's shown as 0 has the hedge for much less.
 - A result's `hedge` is `:exact` just when it's exact, and otherwise names the value's true side.
 - A miss is near just when it's at most a fifth of the distance from the number shown to 0, and for
-  a value between 0 and 1, to 1 too. So a near miss is never out by over a quarter of the value, or
-  of the chance that it doesn't happen.
+  a chance between 0 and 1, to 1 too. So a near miss is never out by over a quarter of the value, nor,
+  for a chance, by over a quarter of the chance that it doesn't happen.
 - A decimal's denominator is a power of ten. It has the fewest places at which ordinary rounding is
-  within the tolerance for every value, and gives neither none nor all. If the tolerance is 0 and
-  the decimals can't all be exact, each has to be within both 0.1% of its value and 0.001 instead.
-  If no number of places up to 18 will do, it has 18.
+  within the tolerance for every value, and takes no value between 0 and 1 to 0, nor such a chance
+  to 1. If the tolerance is 0 and the decimals can't all be exact, each has to be within both 0.1% of
+  its value and 0.001 instead. If no number of places up to 18 will do, it has 18.
 - A decimal is within the tolerance too, or within that 0.1%, whenever 18 places are enough for
   every value. With a tolerance of 0, no result is ever out by more than 0.001.
 - Several values come back in order, over one denominator. A smaller one never gets a larger
@@ -99,8 +110,9 @@ code makes them.
 
 ## What's only tested
 The proofs stop at a result's fields. **Turning those into text is only tested.**
-- tests/reading.tests reads back each style, with and without `:about`. It checks the number, a
-  decimal's places, the style, the side that the hedge names, and whether it calls the miss near.
+- tests/reading.tests reads back each style and kind, with and without `:about`. It checks the
+  number, a decimal's places, the style, the side that the hedge names, whether it calls the miss
+  near, and that a count follows "minus".
 - tests/model.tests compares the fields with a slow search on small values, in case a claim is
   worded wrongly.
 - test/readme.sh adds the package to a new project with `stet add`, and runs the example above.

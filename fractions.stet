@@ -94,7 +94,7 @@ pub fn approximate(
 }
 
 // Returns the values, in the same order, over the smallest allowed denominator that suits them all.
-// If there's none, they're all decimals with the same number of places.
+// If there's none, they're all decimals with the same number of places. They're all of one kind.
 //
 // With `:up_to`, several values and a tiny tolerance, this may try each denominator in turn.
 pub fn approximate_together(

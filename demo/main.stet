@@ -12,8 +12,9 @@ fn main() {
   }
 
   // A cook only has some measures, and a cup holds 240 ml.
-  for (ingredient, ml) in [("flour", 660), ("milk", 163), ("oil", 28)] {
-    cups = fractions.approximate(Ratio(ml, 240), :absolute(Ratio(1, 50)), :one_of([2, 3, 4, 8]))
+  measures: Denominators = :one_of([2, 3, 4, 8])
+  for (ingredient, ml) in [("flour", 660), ("milk", 163), ("oil", 28), ("sugar", 239)] {
+    cups = fractions.approximate(Ratio(ml, 240), :absolute(Ratio(1, 50)), measures, :amount)
     Console.print("Cups of {ingredient}: {cups.write(:characters, :about)}")
   }
 

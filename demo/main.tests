@@ -11,6 +11,7 @@ test "the demo prints a news story, a recipe and a poll" {
     "Cups of flour: 2¾",
     "Cups of milk: about ⅔",
     "Cups of oil: about ⅛",
+    "Cups of sugar: about 1",
     "Yes: just over five in ten",
     "No: nearly three in ten",
     "Unsure: nearly two in ten",

@@ -93,7 +93,7 @@ spec fn is_rounded(value: Ratio, top: Int, bottom: Int) -> Bool {
   }
 }
 
-// Rounding in the usual way is within the tolerance, and gives neither none nor all.
+// Rounding in the usual way is within the tolerance, and is honest.
 pub spec fn rounds_well(value: Ratio, kind: Kind, tolerance: Tolerance, bottom: Int) -> Bool {
   any top: i128 {
     is_rounded(value, top, bottom) and is_acceptable(value, kind, tolerance, top, bottom)
