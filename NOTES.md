@@ -4,7 +4,8 @@
 None.
 
 ## Rules that must always hold
-These hold for amounts as they do for chances.
+These hold for amounts as they do for chances. For the shares of one whole, a denominator or a number
+of places only "does" if it can be shared out, unless none can.
 1. A fraction that I'm shown has a denominator that I allowed, and is within my tolerance.
 2. No smaller denominator that I allowed would have done, and I only get a decimal if none would.
 3. A result is hedged exactly when it's inexact, and the hedge never points the wrong way.
@@ -17,6 +18,12 @@ These hold for amounts as they do for chances.
 8. A decimal has the fewest places that will do.
 9. If I ask for exact results, none is out by more than 0.1% or by more than 0.001, whenever 18
    places are enough for every value.
+10. Shares add up to exactly one whole whenever there's a way to share them out, and I'm always told
+    truly whether they do.
+11. No smaller denominator that I allowed could have been shared out, and I only get decimals if
+    none could.
+12. Making them add up never takes a fraction outside my tolerance, turns a hedge the wrong way,
+    hides a small share, reverses two counts or splits a tie.
 
 ## Other rules
 - A fraction at the very edge of the tolerance is within it.
@@ -30,3 +37,5 @@ These hold for amounts as they do for chances.
 - In words, 1/2 is "half", -1/2 is "minus one half" and -3/2 is "minus one and a half".
 - As a chance, exactly 0 is "none" and exactly 1 is "all", unless it's a decimal. A value outside
   those is written in words, and so is any amount.
+- Shares that can't be shared out may still happen to add up, at 18 places. The call then says that
+  they do.
