@@ -36,6 +36,10 @@ pub fn approximate(
   claim terminates
   claim result.value == value and result.kind == kind
 
+  // It's the closest that its denominator can honestly come, and a tie goes away from zero.
+  claim meaning.is_closest(value, kind, result.numerator, result.denominator)
+  claim meaning.breaks_ties_outward(value, kind, result.numerator, result.denominator)
+
   // A fraction has an allowed denominator, and is within the tolerance.
   claim if not result.is_decimal {
     choosing.allows(denominators, result.denominator)
@@ -110,6 +114,12 @@ pub fn approximate_together(
   // They share one denominator, and either all are decimals or none is.
   claim every shown in result {
     shown.denominator == result[0].denominator and shown.is_decimal == result[0].is_decimal
+  }
+
+  // Each is the closest that the denominator can honestly come, and a tie goes away from zero.
+  claim every shown in result {
+    meaning.is_closest(shown.value, kind, shown.numerator, shown.denominator)
+      and meaning.breaks_ties_outward(shown.value, kind, shown.numerator, shown.denominator)
   }
 
   // Fractions have an allowed denominator, and are within the tolerance.

@@ -48,11 +48,7 @@ pub type Approximation {
   // shown as 0 is "less than 0".
   claim (@value.numerator > 0) == (@numerator > 0)
   claim (@value.numerator < 0) == (@numerator < 0 or (@numerator == 0 and @hedge == :well_under))
-
-  // Apart from that, it's the closest that its denominator can come, and a tie goes away from zero.
   claim meaning.is_honest(@value, @kind, @numerator, @denominator)
-  claim meaning.is_closest(@value, @kind, @numerator, @denominator)
-  claim meaning.breaks_ties_outward(@value, @kind, @numerator, @denominator)
 
   // A decimal's denominator is a power of ten.
   claim if @is_decimal { meaning.is_power_of_ten(@denominator) }
@@ -75,6 +71,8 @@ pub fn over(value: Ratio, kind: Kind, denominator: Denominator, is_decimal: Bool
   proved require if is_decimal { meaning.is_power_of_ten(denominator) }
   claim result.value == value and result.kind == kind and result.denominator == denominator
   claim result.is_decimal == is_decimal
+  claim meaning.is_closest(value, kind, result.numerator, denominator)
+  claim meaning.breaks_ties_outward(value, kind, result.numerator, denominator)
 
   rounded = round_honestly(value, kind, denominator)
   hedge = hedge_for(value, kind, rounded, denominator)
