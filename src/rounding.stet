@@ -25,6 +25,12 @@ pub fn round(value: Ratio, denominator: Denominator) -> Rounding {
   }
 }
 
+// Rounds to the given numerator, which is one of the two that are next to the value.
+pub fn round_to(value: Ratio, numerator: Int, denominator: Denominator) -> Rounding {
+  excess = i128(value.numerator) * denominator - i128(numerator) * value.denominator
+  Rounding { numerator, excess }
+}
+
 // Whether this numerator would make a partial value read as none, or a partial chance as all.
 pub fn is_misleading(value: Ratio, kind: Kind, numerator: i128, denominator: Denominator) -> Bool {
   value.is_partial() and (numerator == 0 or (kind == :chance and numerator == denominator))
@@ -54,8 +60,17 @@ pub fn fits(value: Ratio, kind: Kind, tolerance: Tolerance, denominator: Denomin
   claim result == meaning.suits(value, kind, tolerance, denominator)
 
   if denominator == 1 and value.is_partial_chance(kind) { return false }
+  is_within(value, tolerance, round_honestly(value, kind, denominator), denominator)
+}
+
+pub inline fn is_within(
+  value: Ratio,
+  tolerance: Tolerance,
+  rounded: Rounding,
+  denominator: Denominator,
+) -> Bool {
   allowed = allowance(value, tolerance)
-  gap = round_honestly(value, kind, denominator).excess.abs()
+  gap = rounded.excess.abs()
 
   // A product that overflows is larger than any gap.
   limit = allowed.size.checked_mul(denominator) else return true
