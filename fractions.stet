@@ -9,10 +9,13 @@ import ./src/decimals
 import ./src/denominators as choosing
 import ./src/meaning
 import ./src/ratio
+import ./src/shares
+import ./src/whole as counting
 import ./src/wording
 
 pub type Ratio = ratio.Ratio
 pub type RatioError = ratio.RatioError
+pub type CountsError = counting.CountsError
 pub type Denominator = ratio.Denominator
 pub type Kind = ratio.Kind
 pub type Margin = ratio.Margin
@@ -202,4 +205,34 @@ pub fn approximate_together(
   }
 
   all
+}
+
+// A result for each count, and whether the numbers that are shown add up to exactly 1.
+pub data Shares { parts: List<Approximation>, adds_up: Bool }
+
+// Returns each count's share of their total, in the same order, over the smallest allowed
+// denominator that can be shared out so that they add up to 1. A share may be rounded the farther
+// way for that. If there's no such denominator, they're decimals, and if those can't be shared out
+// either, they're what `approximate_together` gives.
+//
+// With `:up_to`, this may try each denominator in turn. README.md says which searches are slow.
+pub fn approximate_shares(counts: [Int], tolerance: Tolerance, denominators: Denominators) -> Shares
+    fails CountsError {
+  whole = counting.Whole(counts)
+  found = shares.as_fractions(whole, tolerance, denominators)
+  way = (found else shares.as_decimals(whole, tolerance)) else {
+    parts = approximate_together(whole.shares(), tolerance, denominators)
+    return Shares { adds_up: parts.sum(part => part.numerator) == parts[0].denominator, parts }
+  }
+
+  parts = List.filled_by(counts.size, at => {
+    approximation.of_share(
+      whole.share(counts[at]),
+      way.numerators[at],
+      way.denominator,
+      is_decimal: found is none,
+    )
+  })
+
+  Shares { parts, adds_up: true }
 }

@@ -2,7 +2,7 @@
 
 import ./meaning
 import ./ratio { Denominator, Kind, Ratio }
-import ./rounding { Rounding, round_honestly }
+import ./rounding { Rounding, round_honestly, round_to }
 import ./wording { Hedging, Style }
 
 // Where the true value lies from the number that's shown, on the number line.
@@ -77,6 +77,17 @@ pub fn over(value: Ratio, kind: Kind, denominator: Denominator, is_decimal: Bool
   rounded = round_honestly(value, kind, denominator)
   hedge = hedge_for(value, kind, rounded, denominator)
   Approximation { value, kind, numerator: rounded.numerator, denominator, hedge, is_decimal }
+}
+
+// Returns a share of a whole with the numerator that it was given, which needn't be the nearest.
+pub fn of_share(
+  value: Ratio,
+  numerator: Int,
+  denominator: Denominator,
+  is_decimal: Bool,
+) -> Approximation {
+  hedge = hedge_for(value, :chance, round_to(value, numerator, denominator), denominator)
+  Approximation { value, kind: :chance, numerator, denominator, hedge, is_decimal }
 }
 
 fn hedge_for(value: Ratio, kind: Kind, rounded: Rounding, denominator: Denominator) -> Hedge {

@@ -11,8 +11,8 @@ const powers_of_ten: List<Denominator> = List.filled_by(19, places => Denominato
 
 // No decimal is exactly 1/3, and 18 threes would help nobody, so it keeps to both of these. The
 // first gives a small value about three digits, and the second keeps a large one's fraction.
-const a_tenth_of_a_percent: Tolerance = :relative(Ratio { numerator: 1, denominator: 1000 })
-const a_thousandth: Tolerance = :absolute(Ratio { numerator: 1, denominator: 1000 })
+pub const a_tenth_of_a_percent: Tolerance = :relative(Ratio { numerator: 1, denominator: 1000 })
+pub const a_thousandth: Tolerance = :absolute(Ratio { numerator: 1, denominator: 1000 })
 
 // Returns the power of ten that all of the values are to be written over.
 pub fn denominator_for(values: [Ratio], kind: Kind, tolerance: Tolerance) -> Denominator {
@@ -50,6 +50,15 @@ fn shortest(values: [Ratio], kind: Kind, tolerances: [Tolerance]) -> Denominator
   }
 
   powers_of_ten.first_where(power => all_read_well(values, kind, tolerances, power))
+}
+
+// Returns every power of ten at which each value meets all of the tolerances.
+pub fn all_that_read_well(
+  values: [Ratio],
+  kind: Kind,
+  tolerances: [Tolerance],
+) -> List<Denominator> {
+  powers_of_ten.filter(power => all_read_well(values, kind, tolerances, power))
 }
 
 fn all_read_well(values: [Ratio], kind: Kind, tolerances: [Tolerance], power: Denominator) -> Bool {

@@ -52,5 +52,7 @@ fn tally(sorted: [Int]) -> List<Tally> {
 
 pub fn Whole.share(self, count: Int) -> Ratio { Ratio { numerator: count, denominator: @total } }
 
+pub fn Whole.shares(self) -> List<Ratio> { @counts.map(count => @share(count)) }
+
 // Returns the position of this count's tally.
 pub fn Whole.rank(self, count: Int) -> Size { @tallies.partition_point(each => each.count < count) }
