@@ -222,3 +222,48 @@ test "so does the text of the most extreme values" {
     }
   }
 }
+
+fn check_shares(counts: [Int], tolerance: Tolerance, denominators: Denominators) {
+  shares = fractions.approximate_shares(counts, tolerance, denominators)
+  denominator = shares.parts[0].denominator
+  var sum: i128 = 0
+  for part in shares.parts {
+    check(part)
+    reading = read_text("{part}")
+    sum += reading.top * denominator / reading.bottom
+  }
+
+  expect shares.adds_up == (sum == denominator)
+}
+
+test "so do the texts of shares, which add up just when they're said to" {
+  denominators = each(Denominators.one_of([]), :one_of([4]), :one_of([10]), :up_to(10))
+  for first in 0..=20 {
+    for tied in 1..=20 {
+      check_shares([first, tied, tied], :absolute(Ratio(1, 4)), denominators)
+    }
+  }
+}
+
+test "so do those of the most extreme counts" {
+  most = Int.max_value()
+  lists: List<List<Int>> = [
+    [most],
+    [0, most],
+    [most - 1, 1],
+    [1, most - 2, 1],
+    [most / 2, most / 2, 1],
+  ]
+  counts = each(lists)
+  margin = each(Ratio(0, 1), Ratio(1, most), Ratio(1, 100), Ratio(most, 1))
+  for tolerance in [Tolerance.absolute(margin), Tolerance.relative(margin)] {
+    for denominators in [
+      Denominators.up_to(100),
+      :one_of([]),
+      :one_of([most - 1]),
+      :one_of([most]),
+    ] {
+      check_shares(counts, tolerance, denominators)
+    }
+  }
+}
