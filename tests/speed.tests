@@ -93,3 +93,32 @@ test "so is an amount that's just short of 1, whether or not 1 is close enough" 
   all = fractions.approximate_together(values, tolerance, :up_to(Int.max_value()), :amount)
   expect all[0].denominator == denominator
 }
+
+const anything: Tolerance = :absolute(Ratio { numerator: 1, denominator: 1 })
+
+test "so are a hundred shares whose ties rule out thousands of denominators" {
+  times = each(2, 4, 10, 100)
+  counts = List.filled_by(100, at => 1000 + (at / times).pow(2))
+  listed = List
+    .filled_by(10_000, at => Denominator(at + 1))
+    .filter(denominator => denominator % times != 0 or denominator == 10_000)
+  shares = fractions.approximate_shares(counts, anything, :one_of(listed))
+  expect shares.adds_up and shares.parts[0].denominator == 10_000 and not shares.parts[0].is_decimal
+}
+
+test "so are a hundred whose small ones need more parts than any denominator can spare" {
+  counts = List.filled_by(99, at => at + 1) + [1_000_000_000]
+  shares = fractions.approximate_shares(counts, anything, :up_to(10_000))
+  expect shares.adds_up and shares.parts[0].is_decimal
+}
+
+test "so are exact shares, however large their total" {
+  most = Int.max_value()
+  shares = fractions.approximate_shares([1, most - 3, 2], :exact, :up_to(most))
+  expect shares.adds_up and shares.parts[0].denominator == most
+}
+
+test "so is a long list of shares that has few different counts" {
+  counts = List.filled_by(20_000, at => 1 + at % 7)
+  expect fractions.approximate_shares(counts, anything, :up_to(100_000)).adds_up
+}
