@@ -221,13 +221,13 @@ pub fn approximate_shares(counts: [Int], tolerance: Tolerance, denominators: Den
   whole = counting.Whole(counts)
   found = shares.as_fractions(whole, tolerance, denominators)
   way = (found else shares.as_decimals(whole, tolerance)) else {
-    parts = approximate_together(whole.shares(), tolerance, denominators)
+    parts = approximate_together(whole.shares, tolerance, denominators)
     return Shares { adds_up: parts.sum(part => part.numerator) == parts[0].denominator, parts }
   }
 
   parts = List.filled_by(counts.size, at => {
     approximation.of_share(
-      whole.share(counts[at]),
+      whole.shares[at],
       way.numerators[at],
       way.denominator,
       is_decimal: found is none,

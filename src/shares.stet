@@ -23,7 +23,7 @@ pub fn as_decimals(whole: Whole, tolerance: Tolerance) -> Way? {
 }
 
 fn shortest(whole: Whole, tolerances: [Tolerance]) -> Way? {
-  smallest_of(whole, tolerances, decimals.all_that_read_well(whole.shares(), :chance, tolerances))
+  smallest_of(whole, tolerances, decimals.all_that_read_well(whole.shares, :chance, tolerances))
 }
 
 fn smallest_of(whole: Whole, tolerances: [Tolerance], listed: [Denominator]) -> Way? {
@@ -39,7 +39,7 @@ fn smallest_of(whole: Whole, tolerances: [Tolerance], listed: [Denominator]) -> 
 // A denominator can only be shared out if it suits each share, so this starts at the first that
 // does.
 fn smallest_up_to(whole: Whole, tolerance: Tolerance, largest: Denominator) -> Way? {
-  first = try choosing.smallest(whole.shares(), :chance, tolerance, :up_to(largest))
+  first = try choosing.smallest(whole.shares, :chance, tolerance, :up_to(largest))
   for denominator in first..=largest {
     if share_out(whole, [tolerance], denominator) is some(numerators) {
       return Way { numerators, denominator }

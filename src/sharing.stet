@@ -12,17 +12,15 @@ pub fn share_out(whole: Whole, tolerances: [Tolerance], denominator: Denominator
     group = group_for(whole, rank, tolerances, denominator)
     if not group.may_go_down and not group.may_go_up { return none }
     groups.push(group)
-    spare -= tally.times * round_down(whole.share(tally.count), denominator)
+    spare -= tally.times * round_down(whole.share(rank), denominator)
   }
 
   ups = try knapsack.choose(groups, spare)
-  whole.counts.map(
-    count => round_down(whole.share(count), denominator) + Int(ups[whole.rank(count)])
-  )
+  whole.ranks.map(rank => round_down(whole.share(rank), denominator) + Int(ups[rank]))
 }
 
 fn group_for(whole: Whole, rank: Size, tolerances: [Tolerance], denominator: Denominator) -> Group {
-  share = whole.share(whole.tallies[rank].count)
+  share = whole.share(rank)
   below = round_down(share, denominator)
   rest = Int(round_to(share, below, denominator).excess)
   Group {
@@ -30,8 +28,7 @@ fn group_for(whole: Whole, rank: Size, tolerances: [Tolerance], denominator: Den
     may_go_down: may_show(share, tolerances, below, denominator),
     may_go_up: rest > 0 and may_show(share, tolerances, below + 1, denominator),
     overshoot: whole.total - rest,
-    is_level: rank > 0
-      and below == round_down(whole.share(whole.tallies[rank - 1].count), denominator),
+    is_level: rank > 0 and below == round_down(whole.share(rank - 1), denominator),
   }
 }
 

@@ -17,29 +17,95 @@ CountsError is Shown {
 // A count, and how many times it's in the list.
 pub data Tally { count: Int, times: Size }
 
-// `tallies` has each different count once, from the smallest up.
+// `shares` and `ranks` have an item for each count, and a rank is the position of its tally.
 pub type Whole {
-  pub readonly counts: List<Int>,
   pub readonly total: Denominator,
+  pub readonly shares: List<Ratio>,
+  pub readonly ranks: List<Int>,
   pub readonly tallies: List<Tally>,
+}
+  claim @shares.sum(share => share.numerator) == @total
+  claim @ranks.size == @shares.size and every at, rank in @ranks {
+    0 <= rank < @tallies.size
+      and @shares[at].numerator == @tallies[rank].count
+      and @shares[at].denominator == @total
+  }
+
+  // Each different count has one tally, from the smallest up.
+  claim is_rising(@tallies)
+  claim every rank, each in @tallies {
+    0 <= each.count <= @total
+      and 0 < each.times
+      and each.times == @ranks.count(other => other == rank)
+  }
+
+pub spec fn is_rising(tallies: [Tally]) -> Bool {
+  every later in 0..tallies.size {
+    every earlier in 0..later { tallies[earlier].count < tallies[later].count }
+  }
 }
 
 pub fn Whole.new(counts: [Int]) -> Whole fails CountsError {
-  if counts.any(count => count < 0) { fail :negative_count }
-
-  var total: i128 = 0
-  for count in counts {
-    total += count
-    if total > Int.max_value() { fail :total_too_large }
+  claim if counts.any(count => count < 0) {
+    fails :negative_count
+  } else if counts.sum() == 0 {
+    fails :zero_total
+  } else if counts.sum() > Int.max_value() {
+    fails :total_too_large
+  } else {
+    succeeds
   }
 
-  if total == 0 { fail :zero_total }
-  Whole { counts, total: Denominator(total), tallies: tally(counts.sorted()) }
+  claim if succeeds {
+    result.total == counts.sum()
+      and result.shares.size == counts.size
+      and every at, share in result.shares { share.numerator == counts[at] }
+  }
+
+  if counts.any(count => count < 0) { fail :negative_count }
+
+  sum = counts.sum(count => i128(count))
+  if sum == 0 { fail :zero_total }
+  if sum > Int.max_value() { fail :total_too_large }
+
+  total = Denominator(sum)
+  tallies = tally(counts.sorted())
+  prove every each in tallies { each.times == counts.count(count => count == each.count) }
+  prove every each in tallies { counts.has(each.count) }
+  prove every count in counts { count <= total }
+  prove every count in counts {
+    any each in tallies { each.count == count }
+  }
+
+  ranks = counts.map(count => rank_of(count, tallies))
+  prove every at, rank in ranks {
+    0 <= rank < tallies.size and tallies[rank].count == counts[at]
+  }
+
+  prove every rank, each in tallies { each.times == ranks.count(other => other == rank) } by {
+    matches_are_counted_alike(counts, each.count, ranks, rank)
+  }
+
+  shares = counts.map(count => Ratio { numerator: count, denominator: total })
+  Whole { total, shares, ranks, tallies }
 }
 
 fn tally(sorted: [Int]) -> List<Tally> {
+  proved require every later in 0..sorted.size {
+    every earlier in 0..later { sorted[earlier] <= sorted[later] }
+  }
+
+  claim is_tally_of(result, sorted)
+
   var tallies = List<Tally>()
-  for count in sorted {
+  for at, count in sorted {
+    invariant is_tally_of(tallies, sorted[..at])
+    invariant if at == 0 {
+      tallies.size == 0
+    } else {
+      tallies.size > 0 and tallies[tallies.size - 1].count == sorted[at - 1]
+    }
+
     if tallies.last()?.count == count {
       tallies[tallies.size - 1].times += 1
     } else {
@@ -50,9 +116,37 @@ fn tally(sorted: [Int]) -> List<Tally> {
   tallies
 }
 
-pub fn Whole.share(self, count: Int) -> Ratio { Ratio { numerator: count, denominator: @total } }
+spec fn is_tally_of(tallies: [Tally], counts: [Int]) -> Bool {
+  is_rising(tallies)
+    and (every each in tallies {
+      0 < each.times and each.times == counts.count(count => count == each.count)
+    })
+    and every count in counts {
+      any each in tallies { each.count == count }
+    }
+}
 
-pub fn Whole.shares(self) -> List<Ratio> { @counts.map(count => @share(count)) }
+fn rank_of(count: Int, tallies: [Tally]) -> Int {
+  claim if is_rising(tallies) and (any each in tallies { each.count == count }) {
+    0 <= result < tallies.size and tallies[result].count == count
+  }
 
-// Returns the position of this count's tally.
-pub fn Whole.rank(self, count: Int) -> Size { @tallies.partition_point(each => each.count < count) }
+  tallies.partition_point(each => each.count < count)
+}
+
+proof fn matches_are_counted_alike(counts: [Int], count: Int, ranks: [Int], rank: Int) {
+  require counts.size == ranks.size
+  require every at in 0..counts.size { (counts[at] == count) == (ranks[at] == rank) }
+  claim counts.count(other => other == count) == ranks.count(other => other == rank)
+
+  if counts.size > 0 {
+    matches_are_counted_alike(counts[..counts.size - 1], count, ranks[..ranks.size - 1], rank)
+  }
+}
+
+// Returns the share of the counts that have this rank.
+pub fn Whole.share(self, rank: Size) -> Ratio {
+  require rank < @tallies.size
+
+  Ratio { numerator: @tallies[rank].count, denominator: @total }
+}

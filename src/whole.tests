@@ -1,8 +1,8 @@
 test "equal counts are gathered, from the smallest up" {
   whole = Whole([7, 0, 3, 7, 7, 0])
-  expect whole.share(3) == Ratio(3, 24)
+  expect whole.share(1) == Ratio(3, 24)
   expect whole.tallies.map(each => (each.count, each.times)) == [(0, 2), (3, 1), (7, 3)]
-  expect whole.counts.map(count => whole.rank(count)) == [2, 0, 1, 2, 2, 0]
+  expect whole.ranks == [2, 0, 1, 2, 2, 0]
 }
 
 test "the total has to be from 1 to the largest Int" {
