@@ -4,6 +4,8 @@
 // may use too many parts, or leave a number that no others can use. That's a knapsack problem, and
 // it's solved with a table: a row for each group, and a cell for each number of spare parts.
 
+part proofs/knapsack
+
 // Shares that are equal, and so are rounded alike. Groups are listed from the smallest share up.
 pub data Group {
   size: Size,
@@ -15,6 +17,46 @@ pub data Group {
   is_level: Bool,
 } where overshoot >= 0
 
+// A choice says whether each group goes up. These terms also cover one for just the first groups.
+pub spec fn is_allowed(groups: [Group], ups: [Bool]) -> Bool {
+  ups.size <= groups.size and every at, is_up in ups {
+    if is_up {
+      groups[at].may_go_up
+    } else {
+      groups[at].may_go_down and not (at > 0 and groups[at].is_level and ups[at - 1])
+    }
+  }
+}
+
+pub spec fn parts_used(groups: [Group], ups: [Bool]) -> Int {
+  if ups.size == 0 or ups.size > groups.size { return 0 }
+  last = ups.size - 1
+  parts_used(groups, ups[..last]) + if ups[last] { groups[last].size } else { 0 }
+}
+
+pub spec fn overshoot(groups: [Group], ups: [Bool]) -> Int {
+  if ups.size == 0 or ups.size > groups.size { return 0 }
+  last = ups.size - 1
+  overshoot(groups, ups[..last])
+    + if ups[last] { groups[last].size * groups[last].overshoot } else { 0 }
+}
+
+// It raises the last group on which the two differ, if there's one.
+pub spec fn wins_a_tie(ups: [Bool], other: [Bool]) -> Bool {
+  if ups.size == 0 or ups.size != other.size { return true }
+  last = ups.size - 1
+  if ups[last] == other[last] { wins_a_tie(ups[..last], other[..last]) } else { ups[last] }
+}
+
+pub spec fn is_choice(groups: [Group], spare: Int, ups: [Bool]) -> Bool {
+  ups.size == groups.size and is_allowed(groups, ups) and parts_used(groups, ups) == spare
+}
+
+pub spec fn is_as_good(groups: [Group], ups: [Bool], other: [Bool]) -> Bool {
+  overshoot(groups, ups) < overshoot(groups, other)
+    or (overshoot(groups, ups) == overshoot(groups, other) and wins_a_tie(ups, other))
+}
+
 // The least total overshoot with which some groups can use up a number of parts, if they can: in
 // any way, and in one that leaves the last of them down.
 data Cell { least: i128?, least_if_down: i128? }
@@ -25,20 +67,50 @@ data Row { covered: Size, cells: List<Cell> }
 // Returns whether each group goes up, so that just `spare` shares do, with the least overshoot. Of
 // two choices that tie, it takes the one that raises the last group on which they differ.
 pub fn choose(groups: [Group], spare: Int) -> List<Bool>? {
+  proved require groups.size > 0 and groups.sum(group => group.size) <= 1 << 48
+  claim if result is some(found) { is_choice(groups, spare, found) }
+  claim every other: List<Bool> {
+    if is_choice(groups, spare, other) {
+      result is some(found) and is_as_good(groups, found, other)
+    }
+  }
+
+  spec best = read_back(groups, groups.size, spare, true)
+  spec fewest = least(groups, groups.size, spare, true)
+  prove every other: List<Bool> {
+    if is_choice(groups, spare, other) { fewest is not none and is_as_good(groups, best, other) }
+  } by {
+    reading_back_is_best(groups, other, true)
+    reading_back_is_allowed(groups, groups.size, spare, true)
+  }
+
+  prove if fewest is not none { is_choice(groups, spare, best) } by {
+    reading_back_is_allowed(groups, groups.size, spare, true)
+  }
+
   // Without equal shares, this turns down nearly all that the table would, and far sooner.
   if not is_in_reach(groups, spare) { return none }
 
   var rows: List<Row> = [first_row(spare)]
-  var ups = List.filled(groups.size, false), left = spare
+  var ups = List.filled(groups.size, false), left = spare, has_room = true
   for at, group in reverse groups {
-    seek(edit rows, groups, at)
-    cells = rows[rows.size - 1].cells
-    ups[at] = try goes_up(
-      if_down(group, cells, left),
-      if has_room_above(groups, ups, at) { if_up(group, cells, left) } else { none },
-    )
+    invariant are_right_rows(groups, rows, spare + 1) and ups.size == groups.size
+    invariant 0 <= left <= spare
+    invariant if at == groups.size {
+      left == spare and has_room
+    } else {
+      fewest is not none and least(groups, at, left, has_room) is not none
+    }
 
-    if ups[at] { left -= group.size }
+    invariant best == read_back(groups, at, left, has_room) + ups[at..]
+
+    seek(edit rows, groups, at)
+    is_up = try rows[rows.size - 1].raises_next(groups, left, has_room)
+    ups[at] = is_up
+    if is_up { left -= group.size }
+
+    // The group before can't go up past this one.
+    has_room = is_up or not group.is_level
   }
 
   ups
@@ -46,14 +118,27 @@ pub fn choose(groups: [Group], spare: Int) -> List<Bool>? {
 
 // Whether `spare` is between the number of shares that must go up and the number that may.
 fn is_in_reach(groups: [Group], spare: Int) -> Bool {
-  fewest = groups.sum(group => if group.may_go_down { 0 } else { group.size })
-  most = groups.sum(group => if group.may_go_up { group.size } else { 0 })
+  proved require groups.sum(group => group.size) <= 1 << 48
+  claim if result { 0 <= spare <= 1 << 48 }
+  claim every ups: List<Bool> {
+    if is_choice(groups, spare, ups) { result }
+  } by {
+    parts_are_in_reach(groups, ups)
+  }
+
+  fewest = groups.sum(group => if group.may_go_down { 0 } else { i128(group.size) })
+  most = groups.sum(group => if group.may_go_up { i128(group.size) } else { 0 })
   fewest <= spare <= most
 }
 
-// Whether the group can go up without passing the next one, which has been settled.
-fn has_room_above(groups: [Group], ups: [Bool], at: Size) -> Bool {
-  at + 1 == groups.size or ups[at + 1] or not groups[at + 1].is_level
+// Whether the group after this row goes up, if it and those before it have to use this many parts.
+fn Row.raises_next(self, groups: [Group], parts: Size, has_room: Bool) -> Bool? {
+  proved require @covered < groups.size and parts < @cells.size and is_right_row(groups, self)
+  claim (result is none) == (least(groups, @covered + 1, parts, has_room) is none)
+  claim if result is some(is_up) { is_up == ends_up(groups, @covered + 1, parts, has_room) }
+
+  group = groups[@covered]
+  goes_up(if_down(group, @cells, parts), if has_room { if_up(group, @cells, parts) } else { none })
 }
 
 // Picks the lesser overshoot, and a tie goes up. Returns none if neither way is possible.
@@ -67,11 +152,18 @@ fn goes_up(down: i128?, up: i128?) -> Bool? {
 
 // These two give the least overshoot for a group and all before it, from the cells of those.
 fn if_down(group: Group, cells: [Cell], parts: Size) -> i128? {
+  proved require parts < cells.size
+
   if not group.may_go_down { return none }
   if group.is_level { cells[parts].least_if_down } else { cells[parts].least }
 }
 
 fn if_up(group: Group, cells: [Cell], parts: Size) -> i128? {
+  proved require parts < cells.size
+  proved require if parts >= group.size and cells[parts - group.size].least is some(rest) {
+    0 <= rest <= 1 << 120
+  }
+
   if not group.may_go_up or parts < group.size { return none }
   (try cells[parts - group.size].least) + i128(group.size) * group.overshoot
 }
@@ -82,9 +174,20 @@ fn first_row(spare: Size) -> Row {
   Row { covered: 0, cells }
 }
 
-fn Row.cover(edit self, group: Group) {
+fn Row.advance(edit self, groups: [Group]) {
+  proved require @covered < groups.size and is_right_row(groups, self)
+  claim @covered == old @covered + 1
+    and @cells.size == old @cells.size
+    and is_right_row(groups, self)
+
+  group = groups[@covered]
+
   // A cell is made from those that aren't after it, so the row can be rewritten from its end.
   for parts in reverse 0..@cells.size {
+    invariant @covered == old @covered and @cells.size == old @cells.size
+    invariant every at in 0..parts { is_right_cell(groups, @covered, at, @cells[at]) }
+    invariant every at in parts..@cells.size { is_right_cell(groups, @covered + 1, at, @cells[at]) }
+
     down = if_down(group, @cells, parts)
     up = if_up(group, @cells, parts)
     @cells[parts] = Cell {
@@ -102,11 +205,32 @@ fn Row.cover(edit self, group: Group) {
 // counts. So only a few rows are kept, closer together near the one that's wanted, and those
 // between them are worked out again.
 fn seek(edit rows: List<Row>, groups: [Group], covered: Size) {
-  rows.retain(row => row.covered <= covered)
+  proved require covered <= groups.size
+  proved require rows.size > 0 and are_right_rows(groups, rows, rows[0].cells.size)
+
+  spec width = (old rows)[0].cells.size
+  claim are_right_rows(groups, rows, width) and rows[rows.size - 1].covered == covered
+
+  while rows[rows.size - 1].covered > covered {
+    invariant are_right_rows(groups, rows, width)
+    decreases rows.size
+
+    _ = rows.pop()
+  }
+
   while rows[rows.size - 1].covered < covered {
+    invariant are_right_rows(groups, rows, width) and rows[rows.size - 1].covered <= covered
+    decreases covered - rows[rows.size - 1].covered
+
     var row = copy rows[rows.size - 1]
     stop = row.covered + (covered - row.covered).ceil_div(8)
-    for group in groups[row.covered..stop] { row.cover(group) }
+    while row.covered < stop {
+      invariant row.covered <= stop and row.cells.size == width and is_right_row(groups, row)
+      decreases stop - row.covered
+
+      row.advance(groups)
+    }
+
     rows.push(row)
   }
 }
