@@ -27,6 +27,10 @@ pub fn round(value: Ratio, denominator: Denominator) -> Rounding {
 
 // Rounds to the given numerator, which is one of the two that are next to the value.
 pub fn round_to(value: Ratio, numerator: Int, denominator: Denominator) -> Rounding {
+  proved require meaning.size_of(meaning.excess(value, numerator, denominator)) < value.denominator
+  claim result.numerator == numerator
+    and result.excess == meaning.excess(value, numerator, denominator)
+
   excess = i128(value.numerator) * denominator - i128(numerator) * value.denominator
   Rounding { numerator, excess }
 }
@@ -69,6 +73,9 @@ pub inline fn is_within(
   rounded: Rounding,
   denominator: Denominator,
 ) -> Bool {
+  proved require rounded.excess == meaning.excess(value, rounded.numerator, denominator)
+  claim result == meaning.is_within(value, tolerance, rounded.numerator, denominator)
+
   allowed = allowance(value, tolerance)
   gap = rounded.excess.abs()
 

@@ -1,39 +1,124 @@
 // Shares out one denominator among the counts of a whole.
 
+part proofs/sharing
+
 import ./knapsack { Group }
+import ./meaning
 import ./ratio { Denominator, Ratio, Tolerance }
 import ./rounding { is_misleading, is_within, round_to }
+import ./ways
 import ./whole as counting { Whole }
 
 // Returns a numerator for each count, by the best way to share out the denominator, if there's one.
 pub fn share_out(whole: Whole, tolerances: [Tolerance], denominator: Denominator) -> List<Int>? {
-  var groups = List<Group>(), spare = Int(denominator)
-  for rank, tally in whole.tallies {
-    group = group_for(whole, rank, tolerances, denominator)
-    if not group.may_go_down and not group.may_go_up { return none }
-    groups.push(group)
-    spare -= tally.times * round_down(whole.share(rank), denominator)
+  claim if result is some(tops) {
+    ways.is_best_way(whole.shares, tolerances, tops, denominator)
+  } else {
+    not ways.can_share_out(whole.shares, tolerances, denominator)
   }
 
-  ups = try knapsack.choose(groups, spare)
-  whole.ranks.map(rank => round_down(whole.share(rank), denominator) + Int(ups[rank]))
+  groups = try groups_for(whole, tolerances, denominator)
+  spare = spare_parts(whole, denominator)
+  proof sizes_add_up(whole.ranks, groups)
+  chosen = knapsack.choose(groups, spare)
+  prove every other: List<Int> {
+    if ways.is_way(whole.shares, tolerances, other, denominator) {
+      chosen is some(found)
+        and ways.is_as_good(whole.shares, tops_for(whole, denominator, found), other, denominator)
+    }
+  } by {
+    no_way_beats_the_best_choice(whole, tolerances, denominator, groups, chosen, other)
+  }
+
+  ups = try chosen
+  prove every rank, is_up in ups {
+    if is_up { floor_at(whole, denominator, rank) < denominator }
+  }
+
+  numerators = whole.ranks.map(rank => numerator_for(whole, rank, denominator, ups[rank]))
+  proof choice_is_a_way(whole, tolerances, denominator, groups, ups)
+  prove numerators == tops_for(whole, denominator, ups)
+  numerators
+}
+
+// Returns a group for each tally, or none as soon as one can't be rounded either way.
+fn groups_for(whole: Whole, tolerances: [Tolerance], denominator: Denominator) -> List<Group>? {
+  claim if result is some(found) {
+    are_right_groups(whole, tolerances, denominator, found)
+  } else {
+    not ways.can_share_out(whole.shares, tolerances, denominator)
+  }
+
+  var groups = List<Group>()
+  for rank in 0..whole.tallies.size {
+    invariant groups.size == rank
+    invariant every at, each in groups { is_right_group(whole, tolerances, denominator, at, each) }
+
+    group = group_for(whole, rank, tolerances, denominator)
+    if not group.may_go_down and not group.may_go_up {
+      prove every tops: List<Int> {
+        not ways.is_way(whole.shares, tolerances, tops, denominator)
+      } by {
+        if ways.is_way(whole.shares, tolerances, tops, denominator) {
+          at = first_of(whole, rank)
+          options_are_down_and_up(whole, tolerances, denominator, at, group, tops[at])
+        }
+      }
+
+      return none
+    }
+
+    groups.push(group)
+  }
+
+  groups
 }
 
 fn group_for(whole: Whole, rank: Size, tolerances: [Tolerance], denominator: Denominator) -> Group {
+  proved require rank < whole.tallies.size
+  claim is_right_group(whole, tolerances, denominator, rank, result)
+
   share = whole.share(rank)
-  below = round_down(share, denominator)
+  below = round_down(whole, rank, denominator)
   rest = Int(round_to(share, below, denominator).excess)
   Group {
     size: whole.tallies[rank].times,
     may_go_down: may_show(share, tolerances, below, denominator),
     may_go_up: rest > 0 and may_show(share, tolerances, below + 1, denominator),
     overshoot: whole.total - rest,
-    is_level: rank > 0 and below == round_down(whole.share(rank - 1), denominator),
+    is_level: rank > 0 and below == round_down(whole, rank - 1, denominator),
   }
 }
 
-fn round_down(share: Ratio, denominator: Denominator) -> Int {
-  Int(i128(share.numerator) * denominator / share.denominator)
+// Returns what's left of the denominator when every share is rounded down.
+fn spare_parts(whole: Whole, denominator: Denominator) -> Int {
+  claim result == denominator - sum_of_floors(whole, denominator, whole.ranks.size)
+
+  var spare = Int(denominator)
+  for rank, tally in whole.tallies {
+    invariant spare == denominator - floors_below_rank(whole, denominator, rank, whole.ranks.size)
+
+    proof floors_add_up_by_rank(whole, denominator, rank, whole.ranks.size)
+    proof floors_fit(whole, denominator, whole.ranks.size)
+    spare -= tally.times * round_down(whole, rank, denominator)
+  }
+
+  spare
+}
+
+fn numerator_for(whole: Whole, rank: Size, denominator: Denominator, is_up: Bool) -> Int {
+  proved require rank < whole.tallies.size
+  proved require if is_up { floor_at(whole, denominator, rank) < denominator }
+  claim result == floor_at(whole, denominator, rank) + Int(is_up)
+
+  round_down(whole, rank, denominator) + Int(is_up)
+}
+
+fn round_down(whole: Whole, rank: Size, denominator: Denominator) -> Int {
+  proved require rank < whole.tallies.size
+  claim result == floor_at(whole, denominator, rank)
+
+  Int(i128(whole.tallies[rank].count) * denominator / whole.total)
 }
 
 fn may_show(
@@ -42,6 +127,10 @@ fn may_show(
   numerator: Int,
   denominator: Denominator,
 ) -> Bool {
+  proved require 0 <= numerator <= denominator
+  proved require meaning.size_of(meaning.excess(share, numerator, denominator)) < share.denominator
+  claim result == ways.is_option(share, tolerances, numerator, denominator)
+
   rounded = round_to(share, numerator, denominator)
   not is_misleading(share, :chance, numerator, denominator)
     and tolerances.all(tolerance => is_within(share, tolerance, rounded, denominator))

@@ -21,12 +21,12 @@ pub data Tally { count: Int, times: Size }
 pub type Whole {
   pub readonly total: Denominator,
   pub readonly shares: List<Ratio>,
-  pub readonly ranks: List<Int>,
+  pub readonly ranks: List<Size>,
   pub readonly tallies: List<Tally>,
 }
   claim @shares.sum(share => share.numerator) == @total
   claim @ranks.size == @shares.size and every at, rank in @ranks {
-    0 <= rank < @tallies.size
+    rank < @tallies.size
       and @shares[at].numerator == @tallies[rank].count
       and @shares[at].denominator == @total
   }
@@ -126,7 +126,7 @@ spec fn is_tally_of(tallies: [Tally], counts: [Int]) -> Bool {
     }
 }
 
-fn rank_of(count: Int, tallies: [Tally]) -> Int {
+fn rank_of(count: Int, tallies: [Tally]) -> Size {
   claim if is_rising(tallies) and (any each in tallies { each.count == count }) {
     0 <= result < tallies.size and tallies[result].count == count
   }
@@ -134,7 +134,7 @@ fn rank_of(count: Int, tallies: [Tally]) -> Int {
   tallies.partition_point(each => each.count < count)
 }
 
-proof fn matches_are_counted_alike(counts: [Int], count: Int, ranks: [Int], rank: Int) {
+proof fn matches_are_counted_alike(counts: [Int], count: Int, ranks: [Size], rank: Int) {
   require counts.size == ranks.size
   require every at in 0..counts.size { (counts[at] == count) == (ranks[at] == rank) }
   claim counts.count(other => other == count) == ranks.count(other => other == rank)

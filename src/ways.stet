@@ -1,0 +1,69 @@
+// What it means to share out a denominator. Like meaning.stet, this is only for claims, and calls
+// none of the code that it judges. The shares are counts over their total, and `tops` has a
+// numerator for each.
+
+import ./meaning
+import ./ratio { Denominator, Ratio, Tolerance }
+
+// The share is rounded down or up, or stays exact. It isn't hidden, and is within each tolerance.
+pub spec fn is_option(share: Ratio, tolerances: [Tolerance], top: Int, bottom: Int) -> Bool {
+  meaning.size_of(meaning.excess(share, top, bottom)) < share.denominator
+    and meaning.is_honest(share, :chance, top, bottom)
+    and every tolerance in tolerances { meaning.is_within(share, tolerance, top, bottom) }
+}
+
+// A smaller count never gets a larger numerator, and equal counts get the same.
+pub spec fn keeps_order(shares: [Ratio], tops: [Int]) -> Bool {
+  tops.size == shares.size and every a in 0..shares.size {
+    every b in 0..shares.size {
+      if shares[a].numerator <= shares[b].numerator { tops[a] <= tops[b] }
+    }
+  }
+}
+
+pub spec fn is_way(shares: [Ratio], tolerances: [Tolerance], tops: [Int], bottom: Int) -> Bool {
+  tops.size == shares.size
+    and tops.sum() == bottom
+    and keeps_order(shares, tops)
+    and every at, share in shares { is_option(share, tolerances, tops[at], bottom) }
+}
+
+pub spec fn can_share_out(shares: [Ratio], tolerances: [Tolerance], bottom: Int) -> Bool {
+  any tops: List<Int> { is_way(shares, tolerances, tops, bottom) }
+}
+
+// The sum of the sizes of the misses, times the total and the denominator.
+pub spec fn total_miss(shares: [Ratio], tops: [Int], bottom: Int) -> Int {
+  if tops.size == 0 or tops.size > shares.size { return 0 }
+  last = tops.size - 1
+  total_miss(shares, tops[..last], bottom)
+    + meaning.size_of(meaning.excess(shares[last], tops[last], bottom))
+}
+
+// Wherever `other` gives a count more, `tops` gives a larger count more.
+pub spec fn favors_larger_counts(shares: [Ratio], tops: [Int], other: [Int]) -> Bool {
+  tops.size == shares.size and other.size == shares.size and every a in 0..shares.size {
+    if other[a] > tops[a] {
+      any b in 0..shares.size {
+        shares[b].numerator > shares[a].numerator and tops[b] > other[b]
+      }
+    }
+  }
+}
+
+pub spec fn is_as_good(shares: [Ratio], tops: [Int], other: [Int], bottom: Int) -> Bool {
+  miss = total_miss(shares, tops, bottom)
+  other_miss = total_miss(shares, other, bottom)
+  miss < other_miss or (miss == other_miss and favors_larger_counts(shares, tops, other))
+}
+
+pub spec fn is_best_way(
+  shares: [Ratio],
+  tolerances: [Tolerance],
+  tops: [Int],
+  bottom: Int,
+) -> Bool {
+  is_way(shares, tolerances, tops, bottom) and every other: List<Int> {
+    if is_way(shares, tolerances, other, bottom) { is_as_good(shares, tops, other, bottom) }
+  }
+}
