@@ -86,6 +86,13 @@ pub fn of_share(
   denominator: Denominator,
   is_decimal: Bool,
 ) -> Approximation {
+  proved require 0 <= value.numerator <= value.denominator
+  proved require meaning.size_of(meaning.excess(value, numerator, denominator)) < value.denominator
+  proved require meaning.is_honest(value, :chance, numerator, denominator)
+  proved require if is_decimal { meaning.is_power_of_ten(denominator) }
+  claim result.value == value and result.kind == :chance and result.is_decimal == is_decimal
+  claim result.numerator == numerator and result.denominator == denominator
+
   hedge = hedge_for(value, :chance, round_to(value, numerator, denominator), denominator)
   Approximation { value, kind: :chance, numerator, denominator, hedge, is_decimal }
 }

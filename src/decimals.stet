@@ -52,15 +52,6 @@ fn shortest(values: [Ratio], kind: Kind, tolerances: [Tolerance]) -> Denominator
   powers_of_ten.first_where(power => all_read_well(values, kind, tolerances, power))
 }
 
-// Returns every power of ten at which each value meets all of the tolerances.
-pub fn all_that_read_well(
-  values: [Ratio],
-  kind: Kind,
-  tolerances: [Tolerance],
-) -> List<Denominator> {
-  powers_of_ten.filter(power => all_read_well(values, kind, tolerances, power))
-}
-
 fn all_read_well(values: [Ratio], kind: Kind, tolerances: [Tolerance], power: Denominator) -> Bool {
   claim if meaning.is_power_of_ten(power) {
     result == meaning.is_enough_places(values, kind, tolerances, power)
@@ -77,4 +68,23 @@ fn reads_well(value: Ratio, kind: Kind, tolerance: Tolerance, denominator: Denom
 
   not is_misleading(value, kind, round(value, denominator).numerator, denominator)
     and fits(value, kind, tolerance, denominator)
+}
+
+// Returns the powers of ten at which ordinary rounding takes no chance between 0 and 1 to 0 or 1.
+pub fn honest_powers(chances: [Ratio]) -> List<Denominator> {
+  claim every power: Denominator { result.has(power) == meaning.is_honest_power(chances, power) }
+
+  powers_of_ten.filter(power => all_round_honestly(chances, power))
+}
+
+fn all_round_honestly(chances: [Ratio], power: Denominator) -> Bool {
+  claim result == every chance in chances { meaning.rounds_honestly(chance, power) }
+
+  chances.all(chance => rounds_honestly(chance, power))
+}
+
+fn rounds_honestly(chance: Ratio, power: Denominator) -> Bool {
+  claim result == meaning.rounds_honestly(chance, power)
+
+  not is_misleading(chance, :chance, round(chance, power).numerator, power)
 }

@@ -100,6 +100,17 @@ pub spec fn rounds_well(value: Ratio, kind: Kind, tolerance: Tolerance, bottom: 
   }
 }
 
+pub spec fn rounds_honestly(chance: Ratio, bottom: Int) -> Bool {
+  any top: i128 {
+    is_rounded(chance, top, bottom) and is_honest(chance, :chance, top, bottom)
+  }
+}
+
+// At this many places, rounding in the usual way takes no chance between 0 and 1 to 0 or 1.
+pub spec fn is_honest_power(chances: [Ratio], bottom: Int) -> Bool {
+  is_power_of_ten(bottom) and every chance in chances { rounds_honestly(chance, bottom) }
+}
+
 // Every value rounds well at this many places, for each of the tolerances.
 pub spec fn is_enough_places(
   values: [Ratio],

@@ -2,14 +2,27 @@
 
 import ./decimals
 import ./denominators as choosing { Denominators }
+import ./meaning
 import ./ratio { Denominator, Tolerance }
 import ./sharing { share_out }
+import ./ways
 import ./whole as counting { Whole }
 
 // A denominator that has been shared out, with a numerator for each count.
 pub data Way { numerators: List<Int>, denominator: Denominator }
 
 pub fn as_fractions(whole: Whole, tolerance: Tolerance, denominators: Denominators) -> Way? {
+  claim (result is not none) == ways.has_allowed_way(whole.shares, [tolerance], denominators)
+  claim if result is some(way) {
+    ways.is_best_allowed_way(
+      whole.shares,
+      [tolerance],
+      denominators,
+      way.numerators,
+      way.denominator,
+    )
+  }
+
   match denominators {
     :one_of(listed) => smallest_of(whole, [tolerance], listed)
     :up_to(largest) => smallest_up_to(whole, tolerance, largest)
@@ -17,17 +30,44 @@ pub fn as_fractions(whole: Whole, tolerance: Tolerance, denominators: Denominato
 }
 
 pub fn as_decimals(whole: Whole, tolerance: Tolerance) -> Way? {
+  spec limits = ways.decimal_limits(whole.shares, tolerance)
+  claim (result is not none) == ways.has_decimal_way(whole.shares, limits)
+  claim if result is some(way) {
+    ways.is_best_decimal_way(whole.shares, limits, way.numerators, way.denominator)
+  }
+
   if shortest(whole, [tolerance]) is some(found) { return found }
   if not tolerance.is_zero() { return none }
   shortest(whole, [decimals.a_tenth_of_a_percent, decimals.a_thousandth])
 }
 
 fn shortest(whole: Whole, tolerances: [Tolerance]) -> Way? {
-  smallest_of(whole, tolerances, decimals.all_that_read_well(whole.shares, :chance, tolerances))
+  claim (result is not none) == ways.has_decimal_way(whole.shares, tolerances)
+  claim if result is some(way) {
+    ways.is_best_decimal_way(whole.shares, tolerances, way.numerators, way.denominator)
+  }
+
+  smallest_of(whole, tolerances, decimals.honest_powers(whole.shares))
 }
 
 fn smallest_of(whole: Whole, tolerances: [Tolerance], listed: [Denominator]) -> Way? {
-  for denominator in listed.sorted() {
+  claim if result is some(way) {
+    listed.has(way.denominator)
+      and ways.is_best_way(whole.shares, tolerances, way.numerators, way.denominator)
+  }
+
+  claim every other in listed {
+    if ways.can_share_out(whole.shares, tolerances, other) {
+      result is some(way) and way.denominator <= other
+    }
+  }
+
+  rising = listed.sorted()
+  for at, denominator in rising {
+    invariant every other in rising[..at] {
+      not ways.can_share_out(whole.shares, tolerances, other)
+    }
+
     if share_out(whole, tolerances, denominator) is some(numerators) {
       return Way { numerators, denominator }
     }
@@ -39,8 +79,35 @@ fn smallest_of(whole: Whole, tolerances: [Tolerance], listed: [Denominator]) -> 
 // A denominator can only be shared out if it suits each share, so this starts at the first that
 // does.
 fn smallest_up_to(whole: Whole, tolerance: Tolerance, largest: Denominator) -> Way? {
+  claim (result is not none) == ways.has_allowed_way(whole.shares, [tolerance], :up_to(largest))
+  claim if result is some(way) {
+    ways.is_best_allowed_way(
+      whole.shares,
+      [tolerance],
+      :up_to(largest),
+      way.numerators,
+      way.denominator,
+    )
+  }
+
+  prove every other: Denominator {
+    every tops: List<Int> {
+      if ways.is_way(whole.shares, [tolerance], tops, other) {
+        meaning.suits_all(whole.shares, :chance, tolerance, other)
+      }
+    }
+  } by {
+    prove every at, share in whole.shares {
+      meaning.is_acceptable(share, :chance, tolerance, tops[at], other)
+    }
+  }
+
   first = try choosing.smallest(whole.shares, :chance, tolerance, :up_to(largest))
   for denominator in first..=largest {
+    invariant every other: Denominator {
+      if other < denominator { not ways.can_share_out(whole.shares, [tolerance], other) }
+    }
+
     if share_out(whole, [tolerance], denominator) is some(numerators) {
       return Way { numerators, denominator }
     }

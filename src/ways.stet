@@ -2,6 +2,7 @@
 // none of the code that it judges. The shares are counts over their total, and `tops` has a
 // numerator for each.
 
+import ./denominators as choosing { Denominators, allows }
 import ./meaning
 import ./ratio { Denominator, Ratio, Tolerance }
 
@@ -65,5 +66,64 @@ pub spec fn is_best_way(
 ) -> Bool {
   is_way(shares, tolerances, tops, bottom) and every other: List<Int> {
     if is_way(shares, tolerances, other, bottom) { is_as_good(shares, tops, other, bottom) }
+  }
+}
+
+pub spec fn has_allowed_way(
+  shares: [Ratio],
+  tolerances: [Tolerance],
+  denominators: Denominators,
+) -> Bool {
+  any bottom: Denominator {
+    allows(denominators, bottom) and can_share_out(shares, tolerances, bottom)
+  }
+}
+
+// It's the best way to share out the smallest allowed denominator that can be.
+pub spec fn is_best_allowed_way(
+  shares: [Ratio],
+  tolerances: [Tolerance],
+  denominators: Denominators,
+  tops: [Int],
+  bottom: Int,
+) -> Bool {
+  allows(denominators, bottom)
+    and is_best_way(shares, tolerances, tops, bottom)
+    and every other: Denominator {
+      if allows(denominators, other) and can_share_out(shares, tolerances, other) {
+        bottom <= other
+      }
+    }
+}
+
+// These decimal places can be shared out, and aren't passed over.
+pub spec fn can_share_places(shares: [Ratio], tolerances: [Tolerance], bottom: Int) -> Bool {
+  meaning.is_honest_power(shares, bottom) and can_share_out(shares, tolerances, bottom)
+}
+
+pub spec fn has_decimal_way(shares: [Ratio], tolerances: [Tolerance]) -> Bool {
+  any bottom: Denominator { can_share_places(shares, tolerances, bottom) }
+}
+
+// It's the best way to share out the fewest places that can be.
+pub spec fn is_best_decimal_way(
+  shares: [Ratio],
+  tolerances: [Tolerance],
+  tops: [Int],
+  bottom: Int,
+) -> Bool {
+  meaning.is_honest_power(shares, bottom)
+    and is_best_way(shares, tolerances, tops, bottom)
+    and every other: Denominator {
+      if can_share_places(shares, tolerances, other) { bottom <= other }
+    }
+}
+
+// Decimals keep to the tolerance, unless it's 0 and they can't. Then they keep to 0.1% and 0.001.
+pub spec fn decimal_limits(shares: [Ratio], tolerance: Tolerance) -> [Tolerance] {
+  if meaning.allows_no_miss(tolerance) and not has_decimal_way(shares, [tolerance]) {
+    [meaning.a_tenth_of_a_percent(), meaning.a_thousandth()]
+  } else {
+    [tolerance]
   }
 }
