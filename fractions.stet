@@ -10,6 +10,7 @@ import ./src/denominators as choosing
 import ./src/meaning
 import ./src/ratio
 import ./src/shares
+import ./src/ways
 import ./src/whole as counting
 import ./src/wording
 
@@ -210,6 +211,15 @@ pub fn approximate_together(
 // A result for each count, and whether the numbers that are shown add up to exactly 1.
 pub data Shares { parts: List<Approximation>, adds_up: Bool }
 
+spec fn Shares.values(self) -> [Ratio] { @parts.map(part => part.value) }
+spec fn Shares.tops(self) -> [Int] { shares.tops_of(@parts) }
+
+spec fn Shares.bottom(self) -> Int {
+  if @parts.size > 0 { @parts[0].denominator } else { 0 }
+}
+
+spec fn Shares.are_decimals(self) -> Bool { @parts.size > 0 and @parts[0].is_decimal }
+
 // Returns each count's share of their total, in the same order, over the smallest allowed
 // denominator that can be shared out so that they add up to 1. A share may be rounded the farther
 // way for that. If there's no such denominator, they're decimals, and if those can't be shared out
@@ -218,21 +228,92 @@ pub data Shares { parts: List<Approximation>, adds_up: Bool }
 // With `:up_to`, this may try each denominator in turn. README.md says which searches are slow.
 pub fn approximate_shares(counts: [Int], tolerance: Tolerance, denominators: Denominators) -> Shares
     fails CountsError {
-  whole = counting.Whole(counts)
-  found = shares.as_fractions(whole, tolerance, denominators)
-  way = (found else shares.as_decimals(whole, tolerance)) else {
-    parts = approximate_together(whole.shares, tolerance, denominators)
-    return Shares { adds_up: parts.sum(part => part.numerator) == parts[0].denominator, parts }
+  claim terminates
+  claim if counts.any(count => count < 0) {
+    fails :negative_count
+  } else if counts.sum() == 0 {
+    fails :zero_total
+  } else if counts.sum() > 9_223_372_036_854_775_807 {
+    fails :total_too_large
+  } else {
+    succeeds
   }
 
-  parts = List.filled_by(counts.size, at => {
-    approximation.of_share(
-      whole.shares[at],
-      way.numerators[at],
-      way.denominator,
-      is_decimal: found is none,
-    )
-  })
+  // Each count has a chance, in order. They have one denominator, and all are decimals or none is.
+  claim if succeeds {
+    result.parts.size == counts.size and every at, part in result.parts {
+      part.value.numerator == counts[at]
+        and part.value.denominator == counts.sum()
+        and part.kind == :chance
+        and part.denominator == result.bottom()
+        and part.is_decimal == result.are_decimals()
+    }
+  }
 
-  Shares { parts, adds_up: true }
+  // The caller is told truly whether they add up.
+  claim if succeeds { result.adds_up == (result.tops().sum() == result.bottom()) }
+
+  // If an allowed denominator can be shared out, the smallest one is, in the best way. If not, the
+  // fewest decimal places are. If none can be, the shares are just compared.
+  claim if succeeds {
+    values = result.values()
+    limits = ways.decimal_limits(values, tolerance)
+    if ways.has_allowed_way(values, [tolerance], denominators) {
+      result.adds_up
+        and not result.are_decimals()
+        and ways.is_best_allowed_way(
+          values,
+          [tolerance],
+          denominators,
+          result.tops(),
+          result.bottom(),
+        )
+    } else if ways.has_decimal_way(values, limits) {
+      result.adds_up
+        and result.are_decimals()
+        and ways.is_best_decimal_way(values, limits, result.tops(), result.bottom())
+    } else {
+      result.parts == approximate_together(values, tolerance, denominators)
+    }
+  }
+
+  // Whether or not they add up, fractions have an allowed denominator and are within the tolerance.
+  claim if succeeds and not result.are_decimals() {
+    choosing.allows(denominators, result.bottom()) and every part in result.parts {
+      meaning.is_within(part.value, tolerance, part.numerator, part.denominator)
+    }
+  }
+
+  // Two counts are never reversed, and a tie is never split.
+  claim if succeeds {
+    every a in result.parts {
+      every b in result.parts {
+        if a.value.numerator <= b.value.numerator { a.numerator <= b.numerator }
+      }
+    }
+  }
+
+  // Asking for exact results never gets one that's over 0.001 out.
+  claim if succeeds and meaning.allows_no_miss(tolerance) {
+    every part in result.parts {
+      meaning.is_within(part.value, meaning.a_thousandth(), part.numerator, part.denominator)
+    }
+  }
+
+  whole = counting.Whole(counts)
+  parts = if shares.as_fractions(whole, tolerance, denominators) is some(way) {
+    shares.show(whole, way, is_decimal: false)
+  } else if shares.as_decimals(whole, tolerance) is some(way) {
+    shares.show(whole, way, is_decimal: true)
+  } else {
+    approximate_together(whole.shares, tolerance, denominators)
+  }
+
+  prove parts.map(part => part.value) == whole.shares
+  prove every part in parts {
+    0 <= part.value.numerator <= part.value.denominator and part.value.denominator == whole.total
+  }
+
+  prove every part in parts { 0 <= part.numerator <= part.denominator }
+  Shares { adds_up: shares.add_up(parts), parts }
 }

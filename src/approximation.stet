@@ -44,6 +44,9 @@ pub type Approximation {
     0 < @numerator < @denominator
   }
 
+  // All is shown as all.
+  claim if @value.numerator == @value.denominator { @numerator == @denominator }
+
   // The sign is never wrong or lost, so an amount above 0 isn't shown as 0. A negative value that's
   // shown as 0 is "less than 0".
   claim (@value.numerator > 0) == (@numerator > 0)

@@ -1,5 +1,7 @@
-// Finds the smallest denominator, or the fewest decimal places, that can be shared out.
+// Finds the smallest denominator, or the fewest decimal places, that can be shared out, and turns
+// that into results.
 
+import ./approximation { Approximation }
 import ./decimals
 import ./denominators as choosing { Denominators }
 import ./meaning
@@ -114,4 +116,41 @@ fn smallest_up_to(whole: Whole, tolerance: Tolerance, largest: Denominator) -> W
   }
 
   none
+}
+
+pub fn show(whole: Whole, way: Way, is_decimal: Bool) -> List<Approximation> {
+  proved require ways.is_way(whole.shares, [], way.numerators, way.denominator)
+  proved require if is_decimal { meaning.is_power_of_ten(way.denominator) }
+  claim result.size == whole.shares.size and tops_of(result) == way.numerators
+  claim every at, part in result {
+    part.value == whole.shares[at]
+      and part.kind == :chance
+      and part.denominator == way.denominator
+      and part.is_decimal == is_decimal
+  }
+
+  List.filled_by(whole.shares.size, at => {
+    approximation.of_share(whole.shares[at], way.numerators[at], way.denominator, is_decimal)
+  })
+}
+
+pub spec fn tops_of(parts: [Approximation]) -> [Int] {
+  claim result.size == parts.size and every at, part in parts { result[at] == part.numerator }
+
+  parts.map(part => Int(part.numerator))
+}
+
+// Whether these chances, which have one denominator, are shown as adding up to 1.
+pub fn add_up(parts: [Approximation]) -> Bool {
+  proved require parts.size > 0 and every part in parts { 0 <= part.numerator <= part.denominator }
+  claim result == (tops_of(parts).sum() == parts[0].denominator)
+
+  var sum: i128 = 0
+  for at, part in parts {
+    invariant sum == tops_of(parts)[..at].sum() and 0 <= sum <= at * (1 << 63)
+
+    sum += part.numerator
+  }
+
+  sum == parts[0].denominator
 }
