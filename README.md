@@ -28,6 +28,13 @@ fn main() {
   for each in fractions.approximate_together([Ratio(1, 4), Ratio(66, 100)], close, :up_to(20)) {
     Console.print("{each}")  // 3/12, and then nearly 8/12
   }
+
+  poll = fractions.approximate_shares([45, 35, 20], :absolute(Ratio(1, 20)), :one_of([10, 100]))
+  for part in poll.parts {
+    Console.print("{part}")  // nearly 5/10, and then just over 3/10, and then 2/10
+  }
+
+  if not poll.adds_up { Console.print("These don't add up, because of rounding.") }
 }
 ```
 
@@ -71,6 +78,25 @@ denominator wins even if a larger one is exact, so 1/1000 within 5% is otherwise
 To word a result yourself, read its `numerator`, `denominator`, `hedge`, `is_decimal` and `kind`, or
 call `split()` for its sign, whole part and proper fraction.
 
+## Shares of one whole
+`approximate_shares` takes whole counts, such as votes or cents, and rounds their shares so that they
+add up to 1. Its `parts` are a result for each count, in order and over one denominator. They're
+chances, and `adds_up` says whether the numbers shown add up to exactly 1. It fails with a
+`CountsError`: `:negative_count` if there's one, and otherwise `:zero_total`, or `:total_too_large`
+for a total above 9,223,372,036,854,775,807.
+
+A denominator can be *shared out* if each share can be rounded down or up, within the tolerance, so
+that the numerators add up to it. An exact share stays exact, none between 0 and 1 is shown as 0 or
+1, a smaller count never gets more, and equal counts get the same. The way whose misses have the
+smallest sum wins, and a tie goes to the way that gives more to the largest count on which they
+differ. You get the first of these that there is:
+1. The smallest allowed denominator that can be shared out.
+2. The fewest decimal places, up to 18, that can be, and at which ordinary rounding would take no
+   share between 0 and 1 to 0 or 1.
+3. With a tolerance of 0, the same within both 0.1% and 0.001.
+4. What `approximate_together` gives. **These may not add up,** as with three equal counts in
+   hundredths, so check `adds_up`.
+
 ## Speed and limits
 One value takes a microsecond or two at most with `:up_to`, however large the numbers are. Several
 values are quick with a tolerance of 0, or of 0.1% or more, however small they are.
@@ -80,8 +106,19 @@ values are quick with a tolerance of 0, or of 0.1% or more, however small they a
 - **A decimal stops at 18 places.** It's then hedged, but may be outside the tolerance. So 1 in
   3 × 10¹⁶ within a relative 0.1% is `just over 0.000000000000000033`, which is 1% out.
 
+A hundred shares take under a tenth of a second with denominators up to 10,000, with or without
+ties. These searches for shares are slow, so limit what comes from outside:
+- **Many different counts.** The time goes with the number of counts times the number of different
+  ones: 10,000 different counts take 0.4 seconds, and 100,000 take 45 seconds and 400 MB. A million
+  counts from 1 to 100 take under a second. Each denominator that only ties rule out adds about a
+  third of that time.
+- **A huge `:up_to`, with a huge total.** It starts where comparing the shares stops, which can be
+  slow as above, and may try every denominator from there to your largest or the total, whichever is
+  less. That happens with a few tiny shares, even at a loose tolerance, since each needs a part of
+  its own: a billion, 1 and 1 take 20 seconds.
+
 ## What's proved
-These hold for every input, for one value or several, and for chances or amounts:
+These hold for every input to `approximate` and `approximate_together`, for chances or amounts:
 - A fraction has an allowed denominator, and is within the tolerance.
 - A chance between 0 and 1 is shown as a number between them, and an amount above 0 as one above 0.
 - Among the fractions that this leaves, no smaller allowed denominator is within the tolerance, and
@@ -105,6 +142,16 @@ These hold for every input, for one value or several, and for chances or amounts
 - `approximate`, `approximate_together` and `write` always end, and don't panic. That doesn't say
   how soon they end.
 
+These hold for every input to `approximate_shares`:
+- It fails just in the three cases above, and says which. It always ends, and doesn't panic.
+- Each result is its count over the total, and `adds_up` is true just when the numbers add up to 1.
+- It follows the four steps above. So the shares add up whenever one of the first three has a way, no
+  smaller allowed denominator has one, and no other way over the denominator is better.
+- Whether or not they add up, a fraction has an allowed denominator and is within the tolerance, no
+  share between 0 and 1 is shown as 0 or 1, no two counts are reversed and no tie is split. With a
+  tolerance of 0, no share is out by more than 0.001.
+- What's said above of hedges, near misses and `split()` holds for shares too.
+
 **Checked at run time:** that a tolerance isn't negative and a denominator is at least 1, where your
 code makes them.
 
@@ -112,9 +159,9 @@ code makes them.
 The proofs stop at a result's fields. **Turning those into text is only tested.**
 - tests/reading.tests reads back each style and kind, with and without `:about`. It checks the
   number, a decimal's places, the style, the side that the hedge names, whether it calls the miss
-  near, and that a count follows "minus".
+  near, and that a count follows "minus". It also adds up the texts of shares.
 - tests/model.tests compares the fields with a slow search on small values, in case a claim is
-  worded wrongly.
+  worded wrongly. tests/shares_model.tests does so for shares, by trying every way to round them.
 - test/readme.sh adds the package to a new project with `stet add`, and runs the example above.
 
 The speeds above were measured by hand. tests/speed.tests only shows that searches with tiny values,

@@ -18,10 +18,9 @@ fn main() {
     Console.print("Cups of {ingredient}: {cups.write(:characters, :about)}")
   }
 
-  // Shares are easier to compare over one denominator.
+  // A poll's answers get one denominator, and should add up to everyone who was asked.
   answers = ["Yes", "No", "Unsure"]
-  votes = [Ratio(612, 1204), Ratio(355, 1204), Ratio(237, 1204)]
-  for at, share in fractions.approximate_together(votes, :absolute(Ratio(1, 50)), :up_to(20)) {
-    Console.print("{answers[at]}: {share.write(:chance)}")
-  }
+  poll = fractions.approximate_shares([612, 355, 237], :absolute(Ratio(1, 50)), :up_to(20))
+  for at, share in poll.parts { Console.print("{answers[at]}: {share.write(:chance)}") }
+  if not poll.adds_up { Console.print("These don't add up, because of rounding.") }
 }

@@ -12,9 +12,9 @@ stet new "$scratch/user" tool empty > /dev/null
 cd "$scratch/user"
 stet add "$package" scope/fractions
 
-# The comment after each `print` in the example says what it prints.
+# The comment after each `print` in the example says what it prints. One with none mustn't run.
 sed -n '/^```stet$/,/^```$/p' "$package/README.md" | grep -v '^```' > src/main.stet
-awk -F ' // ' '/Console\.print/ { gsub(", and then ", "\n", $2); print $2 }' src/main.stet \
+awk -F ' // ' '/Console\.print/ && NF > 1 { gsub(", and then ", "\n", $2); print $2 }' src/main.stet \
   > "$scratch/promised"
 test -s "$scratch/promised"
 
