@@ -84,6 +84,7 @@ pub fn choose(groups: [Group], spare: Int) -> List<Bool>? {
     reading_back_is_allowed(groups, groups.size, spare, true)
   }
 
+  // What's read from the table is a choice, if the table has one.
   prove if fewest is not none { is_choice(groups, spare, best) } by {
     reading_back_is_allowed(groups, groups.size, spare, true)
   }
@@ -122,8 +123,6 @@ fn is_in_reach(groups: [Group], spare: Int) -> Bool {
   claim if result { 0 <= spare <= 1 << 48 }
   claim every ups: List<Bool> {
     if is_choice(groups, spare, ups) { result }
-  } by {
-    parts_are_in_reach(groups, ups)
   }
 
   fewest = groups.sum(group => if group.may_go_down { 0 } else { i128(group.size) })
@@ -184,9 +183,10 @@ fn Row.advance(edit self, groups: [Group]) {
 
   // A cell is made from those that aren't after it, so the row can be rewritten from its end.
   for parts in reverse 0..@cells.size {
-    invariant @covered == old @covered and @cells.size == old @cells.size
-    invariant every at in 0..parts { is_right_cell(groups, @covered, at, @cells[at]) }
-    invariant every at in parts..@cells.size { is_right_cell(groups, @covered + 1, at, @cells[at]) }
+    // The cells before `parts` are still this row's, and the rest are the next row's.
+    invariant every at, cell in @cells {
+      is_right_cell(groups, if at < parts { @covered } else { @covered + 1 }, at, cell)
+    }
 
     down = if_down(group, @cells, parts)
     up = if_up(group, @cells, parts)
@@ -212,20 +212,17 @@ fn seek(edit rows: List<Row>, groups: [Group], covered: Size) {
   claim are_right_rows(groups, rows, width) and rows[rows.size - 1].covered == covered
 
   while rows[rows.size - 1].covered > covered {
-    invariant are_right_rows(groups, rows, width)
     decreases rows.size
 
     _ = rows.pop()
   }
 
   while rows[rows.size - 1].covered < covered {
-    invariant are_right_rows(groups, rows, width) and rows[rows.size - 1].covered <= covered
     decreases covered - rows[rows.size - 1].covered
 
     var row = copy rows[rows.size - 1]
     stop = row.covered + (covered - row.covered).ceil_div(8)
     while row.covered < stop {
-      invariant row.covered <= stop and row.cells.size == width and is_right_row(groups, row)
       decreases stop - row.covered
 
       row.advance(groups)

@@ -64,12 +64,7 @@ fn smallest_of(whole: Whole, tolerances: [Tolerance], listed: [Denominator]) -> 
     }
   }
 
-  rising = listed.sorted()
-  for at, denominator in rising {
-    invariant every other in rising[..at] {
-      not ways.can_share_out(whole.shares, tolerances, other)
-    }
-
+  for denominator in listed.sorted() {
     if share_out(whole, tolerances, denominator) is some(numerators) {
       return Way { numerators, denominator }
     }
@@ -98,18 +93,10 @@ fn smallest_up_to(whole: Whole, tolerance: Tolerance, largest: Denominator) -> W
         meaning.suits_all(whole.shares, :chance, tolerance, other)
       }
     }
-  } by {
-    prove every at, share in whole.shares {
-      meaning.is_acceptable(share, :chance, tolerance, tops[at], other)
-    }
   }
 
   first = try choosing.smallest(whole.shares, :chance, tolerance, :up_to(largest))
   for denominator in first..=largest {
-    invariant every other: Denominator {
-      if other < denominator { not ways.can_share_out(whole.shares, [tolerance], other) }
-    }
-
     if share_out(whole, [tolerance], denominator) is some(numerators) {
       return Way { numerators, denominator }
     }

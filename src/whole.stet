@@ -73,17 +73,10 @@ pub fn Whole.new(counts: [Int]) -> Whole fails CountsError {
   prove every each in tallies { each.times == counts.count(count => count == each.count) }
   prove every each in tallies { counts.has(each.count) }
   prove every count in counts { count <= total }
-  prove every count in counts {
-    any each in tallies { each.count == count }
-  }
 
   ranks = counts.map(count => rank_of(count, tallies))
   prove every at, rank in ranks {
     0 <= rank < tallies.size and tallies[rank].count == counts[at]
-  }
-
-  prove every rank, each in tallies { each.times == ranks.count(other => other == rank) } by {
-    matches_are_counted_alike(counts, each.count, ranks, rank)
   }
 
   shares = counts.map(count => Ratio { numerator: count, denominator: total })
@@ -98,14 +91,7 @@ fn tally(sorted: [Int]) -> List<Tally> {
   claim is_tally_of(result, sorted)
 
   var tallies = List<Tally>()
-  for at, count in sorted {
-    invariant is_tally_of(tallies, sorted[..at])
-    invariant if at == 0 {
-      tallies.size == 0
-    } else {
-      tallies.size > 0 and tallies[tallies.size - 1].count == sorted[at - 1]
-    }
-
+  for count in sorted {
     if tallies.last()?.count == count {
       tallies[tallies.size - 1].times += 1
     } else {
@@ -132,16 +118,6 @@ fn rank_of(count: Int, tallies: [Tally]) -> Size {
   }
 
   tallies.partition_point(each => each.count < count)
-}
-
-proof fn matches_are_counted_alike(counts: [Int], count: Int, ranks: [Size], rank: Int) {
-  require counts.size == ranks.size
-  require every at in 0..counts.size { (counts[at] == count) == (ranks[at] == rank) }
-  claim counts.count(other => other == count) == ranks.count(other => other == rank)
-
-  if counts.size > 0 {
-    matches_are_counted_alike(counts[..counts.size - 1], count, ranks[..ranks.size - 1], rank)
-  }
 }
 
 // Returns the share of the counts that have this rank.

@@ -86,8 +86,6 @@ proof fn reading_back_is_allowed(groups: [Group], covered: Int, parts: Int, has_
     is_up = ends_up(groups, covered, parts, has_room)
     left = if is_up { parts - group.size } else { parts }
     reading_back_is_allowed(groups, covered - 1, left, is_up or not group.is_level)
-    prove ups[..covered - 1] == read_back(groups, covered - 1, left, is_up or not group.is_level)
-    prove ups[covered - 1] == is_up
   }
 }
 
@@ -106,20 +104,5 @@ proof fn reading_back_is_best(groups: [Group], other: [Bool], has_room: Bool) {
     before = other[..last]
     leaves_room = other[last] or not groups[last].is_level
     reading_back_is_best(groups, before, leaves_room)
-    prove ups[last] == ends_up(groups, other.size, parts, has_room)
-    if ups[last] == other[last] {
-      prove ups[..last] == read_back(groups, last, parts_used(groups, before), leaves_room)
-    }
   }
-}
-
-proof fn parts_are_in_reach(groups: [Group], ups: [Bool]) {
-  require is_allowed(groups, ups)
-  decreases ups.size
-  claim groups[..ups.size].sum(group => if group.may_go_down { 0 } else { group.size })
-    <= parts_used(groups, ups)
-  claim parts_used(groups, ups)
-    <= groups[..ups.size].sum(group => if group.may_go_up { group.size } else { 0 })
-
-  if ups.size > 0 { parts_are_in_reach(groups, ups[..ups.size - 1]) }
 }

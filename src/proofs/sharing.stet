@@ -119,17 +119,11 @@ proof fn options_are_down_and_up(
   spec below = floor_at(whole, bottom, whole.ranks[at])
   claim ways.is_option(whole.shares[at], tolerances, top, bottom)
     == ((top == below and group.may_go_down) or (top == below + 1 and group.may_go_up))
-
-  prove whole.shares[at]
-    == Ratio { numerator: whole.tallies[whole.ranks[at]].count, denominator: whole.total }
-  prove if ways.is_option(whole.shares[at], tolerances, top, bottom) { below <= top <= below + 1 }
 }
 
 proof fn floors_rise(whole: Whole, bottom: Denominator, rank: Int) {
   require 0 < rank < whole.tallies.size
   claim floor_at(whole, bottom, rank - 1) <= floor_at(whole, bottom, rank)
-
-  prove count_at(whole, rank - 1) < count_at(whole, rank)
 }
 
 proof fn tops_rise(
@@ -167,15 +161,7 @@ proof fn sizes_add_up(ranks: [Size], groups: [Group]) {
   decreases groups.size
   claim groups.sum(group => group.size) == ranks.count(other => other < groups.size)
 
-  if groups.size > 0 {
-    sizes_add_up(ranks, groups[..groups.size - 1])
-    next_rank_adds(ranks, groups.size - 1)
-  }
-}
-
-proof fn next_rank_adds(ranks: [Size], rank: Int) {
-  claim ranks.count(other => other < rank + 1)
-    == ranks.count(other => other < rank) + ranks.count(other => other == rank)
+  if groups.size > 0 { sizes_add_up(ranks, groups[..groups.size - 1]) }
 }
 
 // Adding up group by group gives the same as adding up count by count.
@@ -230,9 +216,6 @@ proof fn counts_add_up(
   if size > 0 {
     last = size - 1
     counts_add_up(whole, tolerances, bottom, groups, ups, last)
-    prove tops[..last] == tops_for(whole, bottom, ups)[..last]
-    prove tops.sum() == tops[..last].sum() + tops[last]
-    prove tops[last] == top_at(whole, bottom, ups, whole.ranks[last])
     prove meaning.size_of(meaning.excess(whole.shares[last], tops[last], bottom))
       == 2 * overshoot_at(groups, ups, whole.ranks[last])
         + whole.shares[last].numerator * bottom
@@ -260,7 +243,6 @@ proof fn choice_is_a_way(
 
   groups_add_up(whole.ranks, groups, ups)
   counts_add_up(whole, tolerances, bottom, groups, ups, whole.ranks.size)
-  prove tops.sum() == bottom
   prove every at, share in whole.shares { ways.is_option(share, tolerances, tops[at], bottom) } by {
     options_are_down_and_up(whole, tolerances, bottom, at, groups[whole.ranks[at]], tops[at])
   }
@@ -309,15 +291,11 @@ proof fn way_is_a_choice(
     options_are_down_and_up(whole, tolerances, bottom, at, groups[rank], tops[at])
   }
 
-  prove every at in 0..tops.size { tops[at] == tops[first_of(whole, whole.ranks[at])] }
   prove tops == tops_for(whole, bottom, ups)
   prove every rank in 1..groups.size {
     top_at(whole, bottom, ups, rank - 1) <= top_at(whole, bottom, ups, rank)
-  } by {
-    prove tops[first_of(whole, rank - 1)] <= tops[first_of(whole, rank)]
   }
 
-  prove knapsack.is_allowed(groups, ups)
   groups_add_up(whole.ranks, groups, ups)
   counts_add_up(whole, tolerances, bottom, groups, ups, whole.ranks.size)
 }
@@ -383,7 +361,6 @@ proof fn no_way_beats_the_best_choice(
   other = ups_for(whole, bottom, tops)
   way_is_a_choice(whole, tolerances, bottom, groups, tops)
   choice_is_a_way(whole, tolerances, bottom, groups, other)
-  prove chosen is some(ups) and knapsack.is_as_good(groups, ups, other)
   if chosen is some(ups) {
     choice_is_a_way(whole, tolerances, bottom, groups, ups)
     if knapsack.wins_a_tie(ups, other) { ties_go_to_larger_counts(whole, bottom, ups, other) }
