@@ -1,19 +1,25 @@
 # Notes
 
 ## Open questions
-None.
+- Is "less than 1%" what you want for the fraction 1/1000? Rounding it to the nearest whole
+  percentage, as the ticket for that style asks, gives 0%, and 999/1000 gives 100%. That breaks rule
+  4 and SPEC.md, so the rule wins: they're "less than 1%" and, as a chance, "more than 99%".
 
 ## Rules that must always hold
 These hold for amounts as they do for chances. For the shares of one whole, a denominator or a number
-of places only "does" if it can be shared out, unless none can.
+of places only "does" if it can be shared out, unless none can. A tolerance, and adding up, speak of
+the numbers that were chosen, and not of the percentages that they're rounded to.
 1. A fraction that I'm shown has a denominator that I allowed, and is within my tolerance.
 2. No smaller denominator that I allowed would have done, and I only get a decimal if none would.
-3. A result is hedged exactly when it's inexact, and the hedge never points the wrong way.
+3. A result is hedged exactly when it's inexact, and the hedge never points the wrong way. A
+   percentage is hedged by the true value against the percentage that's written.
 4. Whatever the tolerance, a small chance never reads as none, nor a large one as all. An amount
-   above 0 never reads as 0, but one below 1 may read as 1.
+   above 0 never reads as 0, but one below 1 may read as 1. That goes for 0% and 100% too.
 5. Values that I compare share one denominator, the smaller never looks larger, and equal ones look
    alike.
-6. The text says the number that was chosen, in every style.
+6. The text says the number that was chosen, in every style. Only the percent style rounds it again,
+   and only if it isn't a decimal: to the nearest whole percentage that rule 4 allows, with a tie
+   going away from zero.
 7. A far miss never reads as "nearly" or "about". For an amount, the distance to 1 plays no part.
 8. A decimal has the fewest places that will do.
 9. If I ask for exact results, none is out by more than 0.1% or by more than 0.001, whenever 18
@@ -31,7 +37,9 @@ of places only "does" if it can be shared out, unless none can.
 - A negative value isn't a chance, so -0.999 can be "just above -1", and -0.001 "less than 0".
 - The smallest denominator wins for an amount too, so 1/4 of a cup within 3/4 can be "less than 1".
 - A decimal is hedged like a fraction.
-- A decimal looks the same in every style. If one of several values needs one, they all get one.
+- A decimal looks the same in every style but percent. If one of several values needs one, they all
+  get one.
+- The hedges for negative numbers go by the percentage that's written, so -1/1000 is "less than 0%".
 - Words are English, and are only used if each part of the number is below 100. Otherwise it's all
   in digits, as in "3/100" or "3 in 1,000".
 - In words, 1/2 is "half", -1/2 is "minus one half" and -3/2 is "minus one and a half".
