@@ -2,7 +2,7 @@
 
 import ./meaning
 import ./ratio { Denominator, Kind, Ratio }
-import ./rounding { Rounding, round_honestly, round_to }
+import ./rounding { round_honestly }
 import ./wording { Hedging, Style }
 
 // Where the true value lies from the number that's shown, on the number line.
@@ -77,9 +77,9 @@ pub fn over(value: Ratio, kind: Kind, denominator: Denominator, is_decimal: Bool
   claim meaning.is_closest(value, kind, result.numerator, denominator)
   claim meaning.breaks_ties_outward(value, kind, result.numerator, denominator)
 
-  rounded = round_honestly(value, kind, denominator)
-  hedge = hedge_for(value, kind, rounded, denominator)
-  Approximation { value, kind, numerator: rounded.numerator, denominator, hedge, is_decimal }
+  numerator = round_honestly(value, kind, denominator).numerator
+  hedge = hedge_for(value, kind, numerator, denominator)
+  Approximation { value, kind, numerator, denominator, hedge, is_decimal }
 }
 
 // Returns a share of a whole with the numerator that it was given, which needn't be the nearest.
@@ -96,30 +96,32 @@ pub fn of_share(
   claim result.value == value and result.kind == :chance and result.is_decimal == is_decimal
   claim result.numerator == numerator and result.denominator == denominator
 
-  hedge = hedge_for(value, :chance, round_to(value, numerator, denominator), denominator)
+  hedge = hedge_for(value, :chance, numerator, denominator)
   Approximation { value, kind: :chance, numerator, denominator, hedge, is_decimal }
 }
 
-fn hedge_for(value: Ratio, kind: Kind, rounded: Rounding, denominator: Denominator) -> Hedge {
-  proved require rounded.excess == meaning.excess(value, rounded.numerator, denominator)
+// Returns the hedge for showing the value as `numerator / denominator`.
+pub fn hedge_for(value: Ratio, kind: Kind, numerator: i128, denominator: Denominator) -> Hedge {
+  proved require is_in_reach(value, numerator, denominator)
 
-  if rounded.excess == 0 { return :exact }
-  if is_near(value, kind, rounded, denominator) {
-    if rounded.excess < 0 { :just_under } else { :just_over }
+  excess = i128(value.numerator) * denominator - numerator * value.denominator
+  if excess == 0 { return :exact }
+
+  // A loose tolerance can show 1 in 10,000 as 1 in 20, and "nearly" would then be a lie. So a miss
+  // is only near if it's at most a fifth of the way from what's shown to none, or for a chance,
+  // to all.
+  size = numerator.abs()
+  room = if value.is_partial_chance(kind) { min(size, denominator - size) } else { size }
+  if 5 * excess.abs() <= room * value.denominator {
+    if excess < 0 { :just_under } else { :just_over }
   } else {
-    if rounded.excess < 0 { :well_under } else { :well_over }
+    if excess < 0 { :well_under } else { :well_over }
   }
 }
 
-// A loose tolerance can show 1 in 10,000 as 1 in 20, and "nearly" would then be a lie. So a miss is
-// only near if it's at most a fifth of the way from what's shown to none, or for a chance,
-// to all.
-fn is_near(value: Ratio, kind: Kind, rounded: Rounding, denominator: Denominator) -> Bool {
-  proved require rounded.excess == meaning.excess(value, rounded.numerator, denominator)
-
-  size = rounded.numerator.abs()
-  room = if value.is_partial_chance(kind) { min(size, denominator - size) } else { size }
-  5 * rounded.excess.abs() <= room * value.denominator
+// The fraction is close enough to the value that comparing them can't overflow.
+pub spec fn is_in_reach(value: Ratio, top: Int, bottom: Int) -> Bool {
+  meaning.size_of(meaning.excess(value, top, bottom)) <= 1 << 120
 }
 
 // A number as a sign, a whole part and a proper fraction.
