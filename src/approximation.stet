@@ -58,7 +58,8 @@ pub type Approximation {
 
 Approximation is Equal
 
-// Returns the hedge and the number, as in "just over 2 3/4". A decimal is the same in every style.
+// Returns the hedge and the number, as in "just over 2 3/4". A decimal is the same in every style
+// but `:percent`. That one rounds a fraction again, so its hedge may not be this result's `hedge`.
 pub fn Approximation.write(self, style: Style, hedging: Hedging = :directed) -> Text {
   claim terminates
 
@@ -133,11 +134,17 @@ pub fn Approximation.split(self) -> Mixed {
   claim result.denominator == @denominator and result.is_negative == (@numerator < 0)
   claim result.whole * @denominator + result.numerator == meaning.size_of(@numerator)
 
-  size = @numerator.abs()
+  to_mixed(@numerator, @denominator)
+}
+
+pub fn to_mixed(numerator: i128, denominator: Denominator) -> Mixed {
+  proved require numerator >= -(1 << 126)
+
+  size = numerator.abs()
   Mixed {
-    is_negative: @numerator < 0,
-    whole: size / @denominator,
-    numerator: Int(size % @denominator),
-    denominator: @denominator,
+    is_negative: numerator < 0,
+    whole: size / denominator,
+    numerator: Int(size % denominator),
+    denominator,
   }
 }

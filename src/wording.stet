@@ -1,7 +1,8 @@
 // Puts a hedge and a number together.
 
-import ./approximation { Approximation, Hedge, Mixed }
+import ./approximation { Approximation, Hedge, Mixed, to_mixed }
 import ./digits
+import ./percentage
 import ./ratio { Ratio }
 import ./words
 
@@ -10,6 +11,7 @@ pub type Style =
   | characters  // 2¾
   | words       // two and three quarters
   | chance      // three in four
+  | percent     // 275%
 
 // How a near miss is worded. A far one always says its direction.
 pub type Hedging =
@@ -17,7 +19,18 @@ pub type Hedging =
   | about     // "about", on either side
 
 pub fn write(shown: Approximation, style: Style, hedging: Hedging) -> Text {
-  hedge_words(shown.hedge, hedging, shown.numerator < 0) + number(shown, style)
+  parts = shown.split()
+  number = match style {
+    :percent => return percent(shown, hedging)
+    _ if shown.is_decimal => digits.decimal(parts)
+    :mixed => digits.mixed(parts)
+    :characters => digits.characters(parts)
+    :words => words.words(parts)
+    :chance if shown.kind == :amount => words.words(parts)
+    :chance => chance(shown.value, parts) else words.words(parts)
+  }
+
+  hedge_words(shown.hedge, hedging, parts.is_negative) + number
 }
 
 // "Nearly -3" and "just over -3" could each mean either side, so a negative number gets the words
@@ -35,16 +48,11 @@ table hedge_words(hedge: Hedge, hedging: Hedging, is_negative: Bool) -> Str {
   :well_over                | _         | true  => "above "
 }
 
-fn number(shown: Approximation, style: Style) -> Text {
-  parts = shown.split()
-  if shown.is_decimal { return digits.decimal(parts) }
-  match style {
-    :mixed => digits.mixed(parts)
-    :characters => digits.characters(parts)
-    :words => words.words(parts)
-    :chance if shown.kind == :amount => words.words(parts)
-    :chance => chance(shown.value, parts) else words.words(parts)
-  }
+// A percentage may not be the number that was chosen, so it has its own hedge and sign.
+fn percent(shown: Approximation, hedging: Hedging) -> Text {
+  written = percentage.of(shown)
+  parts = to_mixed(written.numerator, written.denominator)
+  "{hedge_words(written.hedge, hedging, parts.is_negative)}{digits.decimal(parts)}%"
 }
 
 // Returns none for a value that can't be a chance. "None" and "all" are decided by the value, and

@@ -62,11 +62,17 @@ test "a value that can't be a chance is written in words" {
   expect over(Ratio(1001, 1000), :chance, 1, false).write(:chance) == "just over one"
 }
 
-test "a decimal keeps all of its places, in every style" {
-  style = each(Style.all)
+test "a decimal keeps all of its places, in every style but percent" {
+  style = each(Style.all.filter(other => other != :percent))
   expect over(Ratio(-1, 20), :chance, 1000, true).write(style) == "-0.050"
   expect over(Ratio(1999, 1000), :chance, 10, true).write(style) == "nearly 2.0"
   expect over(Ratio(3, 1), :chance, 1, true).write(style) == "3"
+}
+
+test "as a percentage, it keeps all but two" {
+  expect over(Ratio(-1, 20), :chance, 1000, true).write(:percent) == "-5.0%"
+  expect over(Ratio(1999, 1000), :chance, 10, true).write(:percent) == "nearly 200%"
+  expect over(Ratio(3, 1), :chance, 1, true).write(:percent) == "300%"
 }
 
 fn in_halves(hundredths: [Int], hedging: Hedging) -> List<Text> {

@@ -10,10 +10,11 @@ fn in_every_style(value: Ratio) -> List<Text> {
 }
 
 test "the table of styles" {
-  expect in_every_style(Ratio(2, 3)) == ["2/3", "⅔", "two thirds", "two in three"]
+  expect in_every_style(Ratio(2, 3)) == ["2/3", "⅔", "two thirds", "two in three", "nearly 67%"]
   expect in_every_style(Ratio(11, 4))
-    == ["2 3/4", "2¾", "two and three quarters", "two and three quarters"]
-  expect in_every_style(Ratio(5, 12)) == ["5/12", "⁵\u{2044}₁₂", "five twelfths", "five in twelve"]
+    == ["2 3/4", "2¾", "two and three quarters", "two and three quarters", "275%"]
+  expect in_every_style(Ratio(5, 12))
+    == ["5/12", "⁵\u{2044}₁₂", "five twelfths", "five in twelve", "nearly 42%"]
 }
 
 test "the smallest denominator wins, even if a larger one is exact" {

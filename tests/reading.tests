@@ -27,6 +27,7 @@ fn read_text(text: Str) -> Reading {
   unsigned = signed.trim_prefix("-").trim_prefix("minus ")
   if signed.starts_with("minus ") { expect begins_with_a_count(unsigned) }
   (top, bottom) = read_number(unsigned)
+  if top == 0 { expect unsigned == signed }
   Reading { phrase, top: if unsigned == signed { top } else { -top }, bottom }
 }
 
@@ -40,6 +41,11 @@ fn read_number(text: Str) -> (i128, i128) {
   if text == "none" { return (0, 1) }
   if text == "all" { return (1, 1) }
   if text == "half" { return (1, 2) }
+  if text.strip_suffix("%") is some(percent) {
+    (top, bottom) = read_number(percent)
+    return (top, 100 * bottom)
+  }
+
   if text.cut_text(" in ") is (top, some(bottom)) { return (count(top), count(bottom)) }
   if text.cut_text(" and ") is (whole, some(rest)) { return plus(count(whole), read_number(rest)) }
   if text.cut('.') is (whole, some(places)) {
@@ -83,7 +89,12 @@ const vocabulary = """
 
 fn count(text: Str) -> i128 {
   if text[0].is_digit() {
-    return text.replace(",", "").to_u64() else panic("can't read {text}")
+    var number: i128 = 0
+    for byte in text.replace(",", "").bytes {
+      number = 10 * number + (byte.to_digit(10) else panic("can't read {text}"))
+    }
+
+    return number
   }
 
   if text == "a" or text == "an" { return 1 }
@@ -140,7 +151,7 @@ fn has_digits(text: Str) -> Bool { text.bytes.any(byte => byte.is_digit()) }
 // The reader takes any style, so this checks that the text is in the one that was asked for.
 fn check_style(shown: Approximation, style: Style) {
   text = shown.write(style)
-  if shown.is_decimal {
+  if shown.is_decimal and style != :percent {
     expect text == shown.write(:mixed) and read_text(text).bottom == shown.denominator
     expect text.contains(".") == (shown.denominator > 1) and not text.contains("/")
     return
@@ -162,7 +173,30 @@ fn check_style(shown: Approximation, style: Style) {
     :chance if 0 < numerator < denominator =>
       expect text.contains(" in ") and has_digits(text) == is_long
     :chance => expect text == shown.write(:words)
+    :percent => {
+      Reading { phrase, bottom, .. } = read_text(text)
+      expect bottom == if shown.is_decimal { max(shown.denominator, 100) } else { 100 }
+
+      marks =
+        text.trim_prefix(phrase.words).trim_prefix("-").bytes.filter(byte => not byte.is_digit())
+      expect marks.utf8_lossy() == if bottom > 100 { ".%" } else { "%" }
+    }
   }
+}
+
+// The chosen number times 100, rounded in the usual way, unless that would read as none or all.
+fn whole_percent(shown: Approximation) -> Integer {
+  rounded = Integer.from_i128(shown.numerator)
+      .mul_int(100)
+      .div_rounded(Integer.from_int(shown.denominator), :half_up)
+    else panic("the denominator is 0")
+
+  if 0 < shown.value.numerator < shown.value.denominator {
+    if rounded.is_zero() { return Integer.from_int(1) }
+    if rounded.to_int() == 100 and shown.kind == :chance { return Integer.from_int(99) }
+  }
+
+  rounded
 }
 
 fn check(shown: Approximation) {
@@ -172,8 +206,13 @@ fn check(shown: Approximation) {
     for hedging in Hedging.all {
       reading = read_text(shown.write(style, hedging))
       Reading { top, bottom, .. } = reading
-      expect compare(top, bottom, shown.numerator, shown.denominator) == 0
-      expect top % bottom == 0 or bottom == shown.denominator
+      if style == :percent and not shown.is_decimal {
+        expect Integer.from_i128(top) == whole_percent(shown) and bottom == 100
+      } else {
+        expect compare(top, bottom, shown.numerator, shown.denominator) == 0
+      }
+
+      if style != :percent { expect top % bottom == 0 or bottom == shown.denominator }
       if numerator > 0 { expect top > 0 }
       if shown.kind == :chance and 0 < numerator < denominator { expect top < bottom }
       check_hedge(reading, shown.value, shown.kind, hedging)
