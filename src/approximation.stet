@@ -44,6 +44,9 @@ pub type Approximation {
     0 < @numerator < @denominator
   }
 
+  // It's one of the two numerators that are next to the value.
+  claim meaning.size_of(meaning.excess(@value, @numerator, @denominator)) < @value.denominator
+
   // All is shown as all.
   claim if @value.numerator == @value.denominator { @numerator == @denominator }
 
@@ -104,6 +107,8 @@ pub fn of_share(
 // Returns the hedge for showing the value as `numerator / denominator`.
 pub fn hedge_for(value: Ratio, kind: Kind, numerator: i128, denominator: Denominator) -> Hedge {
   proved require is_in_reach(value, numerator, denominator)
+  proved require meaning.is_honest(value, kind, numerator, denominator)
+  claim is_right_hedge(result, value, kind, numerator, denominator)
 
   excess = i128(value.numerator) * denominator - numerator * value.denominator
   if excess == 0 { return :exact }
@@ -117,6 +122,20 @@ pub fn hedge_for(value: Ratio, kind: Kind, numerator: i128, denominator: Denomin
     if excess < 0 { :just_under } else { :just_over }
   } else {
     if excess < 0 { :well_under } else { :well_over }
+  }
+}
+
+// The hedge is `:exact` just when the fraction is the value. Otherwise it names the value's side,
+// and says truly whether the miss is near.
+pub spec fn is_right_hedge(hedge: Hedge, value: Ratio, kind: Kind, top: Int, bottom: Int) -> Bool {
+  excess = meaning.excess(value, top, bottom)
+  is_near = meaning.is_near(value, kind, top, bottom)
+  match hedge {
+    :exact => excess == 0
+    :just_under => excess < 0 and is_near
+    :just_over => excess > 0 and is_near
+    :well_under => excess < 0 and not is_near
+    :well_over => excess > 0 and not is_near
   }
 }
 

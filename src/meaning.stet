@@ -64,6 +64,23 @@ pub spec fn breaks_ties_outward(value: Ratio, kind: Kind, top: Int, bottom: Int)
   }
 }
 
+// No honest whole percentage is closer to the fraction, or just as close and farther from zero.
+pub spec fn is_nearest_percent(
+  value: Ratio,
+  kind: Kind,
+  percent: Int,
+  top: Int,
+  bottom: Int,
+) -> Bool {
+  gap = size_of(100 * top - percent * bottom)
+  every other: i128 {
+    if is_honest(value, kind, other, 100) {
+      other_gap = size_of(100 * top - other * bottom)
+      gap < other_gap or (gap == other_gap and size_of(other) <= size_of(percent))
+    }
+  }
+}
+
 // The miss is at most a fifth of the distance from the fraction to 0, and for a chance between 0
 // and 1, to 1 too.
 pub spec fn is_near(value: Ratio, kind: Kind, top: Int, bottom: Int) -> Bool {

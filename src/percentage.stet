@@ -1,6 +1,7 @@
 // Turns the number that was chosen into a percentage, which gets a hedge of its own.
 
-import ./approximation { Approximation, Hedge, hedge_for }
+import ./approximation { Approximation, Hedge, hedge_for, is_in_reach, is_right_hedge }
+import ./meaning
 import ./ratio { Denominator, Ratio }
 import ./rounding { round, round_honestly }
 
@@ -9,6 +10,33 @@ pub data Percentage { numerator: i128, denominator: Denominator, hedge: Hedge }
   where -(1 << 126) <= numerator <= 1 << 126
 
 pub fn of(shown: Approximation) -> Percentage {
+  spec value = shown.value
+  spec bottom = 100 * result.denominator
+
+  // It's hedged just when it isn't the true value, and never the wrong way.
+  claim is_right_hedge(result.hedge, value, shown.kind, result.numerator, bottom)
+
+  // A decimal is the same number with two places fewer. Anything else is a whole percentage.
+  claim meaning.is_power_of_ten(result.denominator)
+  claim if shown.is_decimal {
+    bottom == max(shown.denominator, 100)
+      and result.numerator * shown.denominator == shown.numerator * bottom
+  } else {
+    result.denominator == 1
+      and meaning.is_nearest_percent(
+        value, shown.kind, result.numerator, shown.numerator, shown.denominator,
+      )
+  }
+
+  // Nothing above 0 reads as 0%, nor a chance below 1 as 100%, and the sign is never wrong or lost.
+  claim (value.numerator > 0) == (result.numerator > 0)
+  claim if shown.kind == :chance and value.numerator < value.denominator {
+    result.numerator < bottom
+  }
+
+  claim (value.numerator < 0)
+    == (result.numerator < 0 or (result.numerator == 0 and result.hedge == :well_under))
+
   // Moving the point doesn't change the number, so the hedge stays. A decimal with fewer places is
   // already a whole percentage.
   if shown.is_decimal and shown.denominator > 100 {
@@ -17,6 +45,7 @@ pub fn of(shown: Approximation) -> Percentage {
   }
 
   numerator = whole_percent(shown)
+  proof stays_in_reach(shown.value, shown.numerator, shown.denominator, numerator)
   Percentage {
     numerator,
     denominator: 1,
@@ -27,6 +56,12 @@ pub fn of(shown: Approximation) -> Percentage {
 // Returns the whole percentage that's nearest to the chosen number, and isn't misleading. So 1/1000
 // gets 1%, since 0% would read as none.
 fn whole_percent(shown: Approximation) -> i128 {
+  claim meaning.is_honest(shown.value, shown.kind, result, 100)
+  claim meaning.is_nearest_percent(
+    shown.value, shown.kind, result, shown.numerator, shown.denominator,
+  )
+  claim meaning.size_of(100 * shown.numerator - result * shown.denominator) < shown.denominator
+
   // The whole part is split off first, since 100 times the numerator could overflow.
   parts = shown.split()
   fraction = Ratio { numerator: parts.numerator, denominator: parts.denominator }
@@ -34,6 +69,28 @@ fn whole_percent(shown: Approximation) -> i128 {
     return round_honestly(fraction, shown.kind, 100).numerator
   }
 
+  prove parts.whole <= 1 << 64
   size = 100 * parts.whole + round(fraction, 100).numerator
   if parts.is_negative { -size } else { size }
+}
+
+// The first rounding misses by less than 1, and the second by less than a hundredth.
+proof fn stays_in_reach(value: Ratio, top: i128, bottom: Denominator, percent: i128) {
+  require meaning.size_of(meaning.excess(value, top, bottom)) < value.denominator
+  require meaning.size_of(100 * top - percent * bottom) < bottom
+  claim is_in_reach(value, percent, 100)
+
+  excess = meaning.excess(value, percent, 100)
+  second_miss = (100 * top - percent * bottom) * value.denominator
+  prove excess * bottom == 100 * meaning.excess(value, top, bottom) + second_miss
+  prove meaning.size_of(second_miss) <= bottom * value.denominator
+  prove meaning.size_of(excess) <= 101 * value.denominator
+}
+
+// Of two results that are compared or shared out, the smaller never gets the larger percentage, and
+// equal ones get the same.
+pub proof fn keeps_order(a: Approximation, b: Approximation) {
+  require a.kind == b.kind and a.denominator == b.denominator and a.is_decimal == b.is_decimal
+  claim of(a).denominator == of(b).denominator
+  claim if a.numerator <= b.numerator { of(a).numerator <= of(b).numerator }
 }
