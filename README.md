@@ -1,8 +1,8 @@
 # fractions
 
 A Stet package that writes exact ratios the way that people like to read them: `2 3/4`, `⅔`,
-`nearly two thirds` or `about one in seven`. It picks the smallest denominator that you allow and
-that's within your tolerance, and falls back to a decimal if there's none.
+`nearly two thirds`, `about one in seven` or `just over 66%`. It picks the smallest denominator that
+you allow and that's within your tolerance, and falls back to a decimal if there's none.
 
 Add it with `stet add DIR scope/fractions`, where DIR is this folder. Then:
 
@@ -15,6 +15,10 @@ fn main() {
   share = fractions.approximate(Ratio(6643, 10_000), close, :up_to(10))
   Console.print(share.write(:words))          // nearly two thirds
   Console.print(share.write(:words, :about))  // about two thirds
+  Console.print(share.write(:percent))        // nearly 67%
+
+  hundredths = fractions.approximate(Ratio(6643, 10_000), close, :one_of([100]))
+  Console.print(hundredths.write(:percent))  // just over 66%
 
   cups = fractions.approximate(Ratio(661, 240), close, :one_of([2, 3, 4]), :amount)
   Console.print(cups.write(:characters))  // just over 2¾
@@ -67,6 +71,7 @@ denominator wins even if a larger one is exact, so 1/1000 within 5% is otherwise
 | `:characters` | ⅔ | 2¾ | ⁵⁄₁₂ |
 | `:words` | two thirds | two and three quarters | five twelfths |
 | `:chance` | two in three | two and three quarters | five in twelve |
+| `:percent` | nearly 67% | 275% | nearly 42% |
 
 | The value is | The hedge | Before a negative number | With `write(style, :about)` |
 |-|-|-|-|
@@ -77,6 +82,18 @@ denominator wins even if a larger one is exact, so 1/1000 within 5% is otherwise
 
 To word a result yourself, read its `numerator`, `denominator`, `hedge`, `is_decimal` and `kind`, or
 call `split()` for its sign, whole part and proper fraction.
+
+## Percentages
+`:percent` rounds a second time: a fraction that was chosen is written as the nearest whole
+percentage, with a tie going away from zero. **Allowing only 100, with `:one_of([100])`, avoids the
+second rounding.**
+- A decimal isn't rounded again, and keeps any places that are left: 0.125 is `12.5%`, and 0.500 is
+  `50.0%`.
+- A value above 0 is never written as 0%, nor a chance below 1 as 100%. So the fraction 1/1000 is
+  `less than 1%`, and 999/1000 is `more than 99%`, or as an amount, `nearly 100%`.
+- The hedge compares the true value with the percentage, so it may not be the result's `hedge`.
+- The tolerance, even `:exact`, and `adds_up` speak of the numbers that were chosen. Three exact
+  thirds add up, though each is `just over 33%`.
 
 ## Shares of one whole
 `approximate_shares` takes whole counts, such as votes or cents, and rounds their shares so that they
@@ -118,7 +135,8 @@ ties. These searches for shares are slow, so limit what comes from outside:
   its own: a billion, 1 and 1 take 20 seconds.
 
 ## What's proved
-These hold for every input to `approximate` and `approximate_together`, for chances or amounts:
+These hold for every input to `approximate` and `approximate_together`, for chances or amounts. They
+speak of the number that's chosen, before `:percent` rounds it again.
 - A fraction has an allowed denominator, and is within the tolerance.
 - A chance between 0 and 1 is shown as a number between them, and an amount above 0 as one above 0.
 - Among the fractions that this leaves, no smaller allowed denominator is within the tolerance, and
@@ -152,14 +170,25 @@ These hold for every input to `approximate_shares`:
   tolerance of 0, no share is out by more than 0.001.
 - What's said above of hedges, near misses and `split()` holds for shares too.
 
+These hold for the number and the hedge that `:percent` works out, for any result of the three calls:
+- It's hedged just when the percentage isn't the true value. The hedge names the value's true side,
+  and calls the miss near by the rule above.
+- A value above 0 never gets 0%, nor a chance below 1 100%, and the sign is never wrong or lost.
+- A fraction gets the nearest whole percentage that this leaves, and a tie goes away from zero. A
+  decimal keeps its value, with two places fewer, or none.
+- Of two results from one call, the smaller never gets the larger percentage, and equal ones get the
+  same.
+
 **Checked at run time:** that a tolerance isn't negative and a denominator is at least 1, where your
 code makes them.
 
 ## What's only tested
-The proofs stop at a result's fields. **Turning those into text is only tested.**
+The proofs stop at a result's fields, and at a percentage's number and hedge.
+**Turning those into text is only tested.**
 - tests/reading.tests reads back each style and kind, with and without `:about`. It checks the
   number, a decimal's places, the style, the side that the hedge names, whether it calls the miss
-  near, and that a count follows "minus". It also adds up the texts of shares.
+  near, and that a count follows "minus". It also adds up the texts of shares, and works out
+  each percentage again with big integers.
 - tests/model.tests compares the fields with a slow search on small values, in case a claim is
   worded wrongly. tests/shares_model.tests does so for shares, by trying every way to round them.
 - test/readme.sh adds the package to a new project with `stet add`, and runs the example above.

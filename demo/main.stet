@@ -20,7 +20,13 @@ fn main() {
 
   // A poll's answers get one denominator, and should add up to everyone who was asked.
   answers = ["Yes", "No", "Unsure"]
-  poll = fractions.approximate_shares([612, 355, 237], :absolute(Ratio(1, 50)), :up_to(20))
+  votes = [612, 355, 237]
+  poll = fractions.approximate_shares(votes, :absolute(Ratio(1, 50)), :up_to(20))
   for at, share in poll.parts { Console.print("{answers[at]}: {share.write(:chance)}") }
   if not poll.adds_up { Console.print("These don't add up, because of rounding.") }
+
+  // Hundredths aren't rounded again, so their percentages add up whenever they do.
+  hundredths = fractions.approximate_shares(votes, :absolute(Ratio(1, 100)), :one_of([100]))
+  for at, share in hundredths.parts { Console.print("{answers[at]}: {share.write(:percent)}") }
+  if not hundredths.adds_up { Console.print("These don't add up, because of rounding.") }
 }

@@ -15,5 +15,8 @@ test "the demo prints a news story, a recipe and a poll" {
     "Yes: just over five in ten",
     "No: nearly three in ten",
     "Unsure: nearly two in ten",
+    "Yes: nearly 51%",
+    "No: just over 29%",
+    "Unsure: nearly 20%",
   ]
 }
