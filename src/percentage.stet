@@ -84,6 +84,8 @@ proof fn stays_in_reach(value: Ratio, top: i128, bottom: Denominator, percent: i
   second_miss = (100 * top - percent * bottom) * value.denominator
   prove excess * bottom == 100 * meaning.excess(value, top, bottom) + second_miss
   prove meaning.size_of(second_miss) <= bottom * value.denominator
+
+  // So together they miss by at most 101 hundredths.
   prove meaning.size_of(excess) <= 101 * value.denominator
 }
 
