@@ -309,6 +309,14 @@ pub fn approximate_shares(counts: [Int], tolerance: Tolerance, denominators: Den
     approximate_together(whole.shares, tolerance, denominators)
   }
 
+  // Without this step, the proof about 0.001 takes a long search.
+  prove every part in parts {
+    if meaning.allows_no_miss(tolerance)
+        and not meaning.is_within(part.value, tolerance, part.numerator, part.denominator) {
+      meaning.is_within(part.value, meaning.a_thousandth(), part.numerator, part.denominator)
+    }
+  }
+
   prove parts.map(part => part.value) == whole.shares
   prove every part in parts {
     0 <= part.value.numerator <= part.value.denominator and part.value.denominator == whole.total
