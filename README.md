@@ -128,56 +128,65 @@ ties. These searches for shares are slow, so limit what comes from outside:
 - **Many different counts.** The time goes with the number of counts times the number of different
   ones: 10,000 different counts take 0.4 seconds, and 100,000 take 45 seconds and 400 MB. A million
   counts from 1 to 100 take under a second. Each denominator that only ties rule out adds about a
-  third of that time.
+  third of that time, and `:up_to` can meet thousands of those: the counts 1 to 100, each 3,000
+  times, take two minutes within a relative 5%, with denominators up to their total.
 - **A huge `:up_to`, with a huge total.** It starts where comparing the shares stops, which can be
   slow as above, and may try every denominator from there to your largest or the total, whichever is
   less. That happens with a few tiny shares, even at a loose tolerance, since each needs a part of
   its own: a billion, 1 and 1 take 20 seconds.
 
 ## What's proved
-These hold for every input to `approximate` and `approximate_together`, for chances or amounts. They
-speak of the number that's chosen, before `:percent` rounds it again.
-- A fraction has an allowed denominator, and is within the tolerance.
-- A chance between 0 and 1 is shown as a number between them, and an amount above 0 as one above 0.
-- Among the fractions that this leaves, no smaller allowed denominator is within the tolerance, and
-  you only get a decimal if no allowed denominator is. The numerator is the nearest one, and a tie
-  goes away from zero.
+The proofs hold for every input. They cover the numbers and hedges that are worked out, and not the
+text that's written for them. Outside the list for `:percent`, they speak of the number that's chosen,
+before that style rounds it again. **So a percentage may be outside the tolerance, and percentages
+may not add up to 100.**
+
+For all three calls, and for chances or amounts:
+- A fraction has an allowed denominator, and is within the tolerance. A decimal's denominator is a
+  power of ten.
+- With a tolerance of 0, no result is out by more than 0.001.
+- A value above 0 is never shown as 0, nor a chance below 1 as 1.
 - The sign is never wrong or lost. A negative value that's shown as 0 has the hedge for much less.
 - A result's `hedge` is `:exact` just when it's exact, and otherwise names the value's true side.
-- A miss is near just when it's at most a fifth of the distance from the number shown to 0, and for
-  a chance between 0 and 1, to 1 too. So a near miss is never out by over a quarter of the value, nor,
-  for a chance, by over a quarter of the chance that it doesn't happen.
-- A decimal's denominator is a power of ten. It has the fewest places at which ordinary rounding is
-  within the tolerance for every value, and takes no value between 0 and 1 to 0, nor such a chance
-  to 1. If the tolerance is 0 and the decimals can't all be exact, each has to be within both 0.1% of
-  its value and 0.001 instead. If no number of places up to 18 will do, it has 18.
-- A decimal is within the tolerance too, or within that 0.1%, whenever 18 places are enough for
-  every value. With a tolerance of 0, no result is ever out by more than 0.001.
-- Several values come back in order, over one denominator. A smaller one never gets a larger
-  numerator, and equal ones get the same.
+- The hedge is for "a little" less or more just when the miss is at most a fifth of the distance from
+  the number shown to 0, and for a chance between 0 and 1, to 1 too. So such a result is never out by
+  over a quarter of the value, nor, for a chance, by over a quarter of the chance that it doesn't
+  happen.
+- Several results come back in the order given, over one denominator. A smaller value never gets a
+  larger numerator, and equal ones get the same.
 - `split()` adds back up to the number that's shown.
-- `Ratio(a, b)` equals a divided by b, and only fails in the two cases above.
-- `approximate`, `approximate_together` and `write` always end, and don't panic. That doesn't say
-  how soon they end.
+- The calls and `write` always end, and don't panic. That doesn't say how soon they end.
 
-These hold for every input to `approximate_shares`:
-- It fails just in the three cases above, and says which. It always ends, and doesn't panic.
-- Each result is its count over the total, and `adds_up` is true just when the numbers add up to 1.
-- It follows the four steps above. So the shares add up whenever one of the first three has a way, no
-  smaller allowed denominator has one, and no other way over the denominator is better.
-- Whether or not they add up, a fraction has an allowed denominator and is within the tolerance, no
-  share between 0 and 1 is shown as 0 or 1, no two counts are reversed and no tie is split. With a
-  tolerance of 0, no share is out by more than 0.001.
-- What's said above of hedges, near misses and `split()` holds for shares too.
+For `approximate` and `approximate_together`:
+- You get the smallest allowed denominator that can show every value within the tolerance, without
+  breaking the rule about 0 and 1. You only get decimals if there's none.
+- The numerator is the nearest one that doesn't break that rule, and a tie goes away from zero.
+- Decimals have the fewest places at which ordinary rounding keeps every value within the tolerance,
+  and doesn't break that rule. If the tolerance is 0 and they can't all be exact, each has to be within
+  both 0.1% of its value and 0.001 instead. If no number of places up to 18 will do, they have 18.
+- So decimals are within the tolerance too, or within that 0.1%, whenever 18 places are enough for
+  every value.
 
-These hold for the number and the hedge that `:percent` works out, for any result of the three calls:
+For `approximate_shares`:
+- It fails just for a negative count, a total of 0 or a total that's too large, and says which.
+- Each result stands for its count over the total, and `adds_up` is true just when the numbers that
+  were chosen add up to 1.
+- It follows the four steps under "Shares of one whole", and picks the way that wins there. So the
+  shares add up whenever an allowed denominator, or a decimal, can be shared out by those steps.
+
+For `:percent`, on any result of the three calls:
 - It's hedged just when the percentage isn't the true value. The hedge names the value's true side,
-  and calls the miss near by the rule above.
-- A value above 0 never gets 0%, nor a chance below 1 100%, and the sign is never wrong or lost.
-- A fraction gets the nearest whole percentage that this leaves, and a tie goes away from zero. A
-  decimal keeps its value, with two places fewer, or none.
+  and tells "a little" from "much" by the rule above.
+- A value above 0 never gets 0%, and a chance below 1 never gets 100%. The sign is never wrong or
+  lost.
+- Apart from that, a fraction gets the whole percentage that's nearest to it, and a tie goes away
+  from zero. That needn't be the one nearest to the true value: 0.66, shown as 2/3, is `nearly 67%`.
+- A decimal keeps its value, with two places fewer, or none.
 - Of two results from one call, the smaller never gets the larger percentage, and equal ones get the
   same.
+
+It's also proved that `Ratio(a, b)` equals a divided by b, and only fails if b is 0, or if moving a
+minus sign to the numerator overflows.
 
 **Checked at run time:** that a tolerance isn't negative and a denominator is at least 1, where your
 code makes them.
