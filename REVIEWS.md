@@ -43,3 +43,48 @@ Tolerances are absolute unless they say otherwise.
    the second is "0.0001%".
 5. **Should a caller be told when 18 places miss the tolerance?** 1 in 3 × 10¹⁶ within a relative
    0.1% is "just over 0.000000000000000033", which is 1% out, and no field says so.
+
+## 2027-01-08, at a23f750
+**Two bugs found.** Neither is a wrong number or text. This review looked where the last one didn't:
+shipping a caller, other targets, and long lists.
+
+### Bugs, worst first
+1. **A program that uses the package can't be released.**
+   - **Input:** run `stet new user tool empty`, and in that folder, `stet add DIR scope/fractions`.
+     Put README.md's example in src/main.stet, unchanged, and run `stet release`.
+   - **Right answer:** it writes out/main, as it does for the empty program. SPEC.md asks for "a
+     package that other programs import", and these are README.md's own steps.
+   - **What happened:** it exits with 1 and builds nothing, saying "release: FAILED: 4 claims aren't
+     proved". The caller's `stet prove` fails too, so its gate would be red. All four are in
+     deps/scope.fractions/src: approximation.stet:78 (stuck at proofs/denominators.stet:97),
+     proofs/denominators.stet:113 and 165, and proofs/sharing.stet:25.
+   - A `main` that only prints `fractions.approximate(Ratio(2, 3), :exact, :up_to(10)).write(:words)`
+     fails on the first three. It makes no difference whether the caller has a `must` line.
+   - It failed every time, with stet 20270105-b000e3838: also with an empty cache, with `--fresh`,
+     with `--thorough`, after `stet prove deps`, and for a caller released with `--lib js`. The
+     report says that "a release accept[s] it here", but none did.
+   - These all pass, so they don't show it: the caller's `stet add`, `stet run`, `stet build` and
+     `stet prove deps`, and the package's own `stet release` and `stet prove --thorough --fresh`.
+     test/readme.sh stops at `stet build`.
+2. **Comparing many values takes minutes if the denominators are a long list.** This is far less
+   likely to be met, since both lists have to be long.
+   - **Input:** `approximate_together` of i/1,000,000 for each i from 1 to 1,000,000, within an
+     absolute 1/100, with `:one_of` the numbers 1 to 10,000.
+   - **Right answer:** hundredths, in about 0.1 seconds. That's what `:up_to(10_000)` takes, which
+     allows just the same denominators. README.md says that several values are quick at this
+     tolerance, and doesn't name a long `:one_of` as slow.
+   - **What happened:** hundredths, after 75 seconds. A million random chances took 174 seconds,
+     against 0.14. With 100,000 of them it was 17 seconds, and with 10,000, 1.7.
+
+### What else was tried
+All of it ran through callers that added the package with `stet add`.
+- 150,000 drawn calls of the three functions, built natively, as JavaScript and as Wasm. They
+  included numbers next to 2³², 2⁵³ and 2⁶³. The numbers, hedges and texts, in all five styles and
+  both hedgings, were the same on all three, and nothing panicked.
+- 6,000 lists of a hundred shares, most with ties, with denominators up to 10,000. The slowest took
+  0.03 seconds. The slowest few took up to 0.07 as Wasm and 0.6 as JavaScript, which is within the
+  ticket's second, but over README.md's tenth.
+- Made-up salaries and donations, of up to 5,000 shares with large ties, took 0.3 seconds at most.
+- Up to a million small chances within a relative 0.1%, shuffled and sorted each way. The slowest
+  took 22 seconds: a million that were all within 1% of each other, with the smallest first.
+- A negative tolerance, and a denominator of 0, made at run time. Each panics, as README.md says.
