@@ -1,7 +1,8 @@
 #!/bin/sh
-# Adds the package to a new project, as README.md says to, and runs README.md's example there.
+# Adds the package to a new project, as README.md says to, and proves, releases and runs README.md's
+# example there.
 #
-# `stet add` proves the package's guards again, and can refuse code that `stet prove` accepts.
+# A caller proves the package's guards and claims again, and can refuse code that passes here.
 set -eu
 
 package=$PWD
@@ -18,6 +19,19 @@ awk -F ' // ' '/Console\.print/ && NF > 1 { gsub(", and then ", "\n", $2); print
   > "$scratch/promised"
 test -s "$scratch/promised"
 
-stet build -o "$scratch/example"
-"$scratch/example" > "$scratch/printed"
+stet prove
+stet release
+out/main > "$scratch/printed"
 diff "$scratch/promised" "$scratch/printed"
+
+# A program that uses less of the package gets different proofs.
+cat > src/main.stet <<'END'
+import scope/fractions { Ratio }
+
+fn main() { Console.print(fractions.approximate(Ratio(2, 3), :exact, :up_to(10)).write(:words)) }
+END
+
+stet prove
+stet release
+out/main > "$scratch/printed"
+echo "two thirds" | diff - "$scratch/printed"
