@@ -30,6 +30,7 @@ the numbers that were chosen, and not of the percentages that they're rounded to
     none could.
 12. Making them add up never takes a fraction outside my tolerance, turns a hedge the wrong way,
     hides a small share, reverses two counts or splits a tie.
+13. A program that uses the package can be proved and released, even with an empty cache.
 
 ## Other rules
 - A fraction at the very edge of the tolerance is within it.

@@ -200,9 +200,12 @@ The proofs stop at a result's fields, and at a percentage's number and hedge.
   each percentage again with big integers.
 - tests/model.tests compares the fields with a slow search on small values, in case a claim is
   worded wrongly. tests/shares_model.tests does so for shares, by trying every way to round them.
-- test/readme.sh adds the package to a new project with `stet add`, and runs the example above.
+- test/readme.sh adds the package to a new project with `stet add`, and proves, releases and runs
+  the example above. slow/callers.sh does so for each mix of the three calls. Both start with an
+  empty cache.
 
 The speeds above were measured by hand. tests/speed.tests only shows that searches with tiny values,
 huge denominators or long lists finish within a test's time limit.
 
-To check a change, run `stet prove --thorough`, and then `stet test --thorough --scripts`.
+To check a change, run `stet prove --thorough`, and then `stet test --thorough --scripts`. Run
+slow/callers.sh too: a caller has to find the proofs again, so none of them may take a long search.

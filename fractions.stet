@@ -183,29 +183,17 @@ pub fn approximate_together(
 
   found = choosing.smallest(values, kind, tolerance, denominators)
   denominator = found else decimals.denominator_for(values, kind, tolerance)
-  all = values.map(value => approximation.over(value, kind, denominator, is_decimal: found is none))
 
-  prove every shown in all {
-    every limit: Tolerance {
-      if meaning.suits(shown.value, kind, limit, denominator) {
-        meaning.is_within(shown.value, limit, shown.numerator, denominator)
-      }
-    }
-  } by {
-    meaning.closest_is_within(shown.value, kind, limit, shown.numerator, denominator)
+  // No whole number suits a chance between 0 and 1.
+  prove every value in values { denominator > 1 or not value.is_partial_chance(kind) }
+
+  // An exact fraction is within any tolerance.
+  prove if found is not none and meaning.allows_no_miss(tolerance) {
+    meaning.suits_all(values, kind, rough, denominator)
+      and meaning.suits_all(values, kind, meaning.a_thousandth(), denominator)
   }
 
-  prove every a in all {
-    every b in all {
-      if meaning.excess(a.value, b.value.numerator, b.value.denominator) <= 0 {
-        a.numerator <= b.numerator
-      }
-    }
-  } by {
-    meaning.closest_keeps_order(kind, a.value, a.numerator, b.value, b.numerator, denominator)
-  }
-
-  all
+  approximation.all_over(values, kind, denominator, is_decimal: found is none)
 }
 
 // A result for each count, and whether the numbers that are shown add up to exactly 1.

@@ -1,7 +1,7 @@
 // A value, the number that's shown for it, and the hedge that goes between them.
 
 import ./meaning
-import ./ratio { Denominator, Kind, Ratio }
+import ./ratio { Denominator, Kind, Ratio, Tolerance }
 import ./rounding { round_honestly }
 import ./wording { Hedging, Style }
 
@@ -84,6 +84,54 @@ pub fn over(value: Ratio, kind: Kind, denominator: Denominator, is_decimal: Bool
   numerator = round_honestly(value, kind, denominator).numerator
   hedge = hedge_for(value, kind, numerator, denominator)
   Approximation { value, kind, numerator, denominator, hedge, is_decimal }
+}
+
+// Puts each value over the same denominator.
+pub fn all_over(
+  values: [Ratio],
+  kind: Kind,
+  denominator: Denominator,
+  is_decimal: Bool,
+) -> List<Approximation> {
+  proved require every value in values { denominator > 1 or not value.is_partial_chance(kind) }
+  proved require if is_decimal { meaning.is_power_of_ten(denominator) }
+  claim result.size == values.size and every at, shown in result {
+    shown.value == values[at]
+      and shown.kind == kind
+      and shown.denominator == denominator
+      and shown.is_decimal == is_decimal
+  }
+
+  claim every shown in result {
+    meaning.is_closest(shown.value, kind, shown.numerator, denominator)
+      and meaning.breaks_ties_outward(shown.value, kind, shown.numerator, denominator)
+  }
+
+  claim every limit: Tolerance {
+    if meaning.suits_all(values, kind, limit, denominator) {
+      every shown in result {
+        meaning.is_within(shown.value, limit, shown.numerator, denominator)
+      }
+    }
+  } by {
+    prove every shown in result {
+      meaning.is_within(shown.value, limit, shown.numerator, denominator)
+    } by {
+      meaning.closest_is_within(shown.value, kind, limit, shown.numerator, denominator)
+    }
+  }
+
+  claim every a in result {
+    every b in result {
+      if meaning.excess(a.value, b.value.numerator, b.value.denominator) <= 0 {
+        a.numerator <= b.numerator
+      }
+    }
+  } by {
+    meaning.closest_keeps_order(kind, a.value, a.numerator, b.value, b.numerator, denominator)
+  }
+
+  values.map(value => over(value, kind, denominator, is_decimal))
 }
 
 // Returns a share of a whole with the numerator that it was given, which needn't be the nearest.

@@ -49,6 +49,7 @@ fn shortest(values: [Ratio], kind: Kind, tolerances: [Tolerance]) -> Denominator
     }
   }
 
+  proof powers_are_listed()
   powers_of_ten.first_where(power => all_read_well(values, kind, tolerances, power))
 }
 
@@ -74,6 +75,7 @@ fn reads_well(value: Ratio, kind: Kind, tolerance: Tolerance, denominator: Denom
 pub fn honest_powers(chances: [Ratio]) -> List<Denominator> {
   claim every power: Denominator { result.has(power) == meaning.is_honest_power(chances, power) }
 
+  proof powers_are_listed()
   powers_of_ten.filter(power => all_round_honestly(chances, power))
 }
 
@@ -87,4 +89,13 @@ fn rounds_honestly(chance: Ratio, power: Denominator) -> Bool {
   claim result == meaning.rounds_honestly(chance, power)
 
   not is_misleading(chance, :chance, round(chance, power).numerator, power)
+}
+
+proof fn powers_are_listed() {
+  claim every power in powers_of_ten { meaning.is_power_of_ten(power) }
+  claim every power: Denominator { powers_of_ten.has(power) == meaning.is_power_of_ten(power) }
+
+  prove every places in 0..=18 { powers_of_ten[places] == meaning.ten_to(places) } by {
+    cases places
+  }
 }

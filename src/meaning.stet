@@ -96,7 +96,7 @@ pub spec fn is_power_of_ten(bottom: Int) -> Bool {
   any places in 0..=18 { bottom == ten_to(places) }
 }
 
-spec fn ten_to(places: Int) -> Int {
+pub spec fn ten_to(places: Int) -> Int {
   if places <= 0 { 1 } else { 10 * ten_to(places - 1) }
 }
 

@@ -1,8 +1,10 @@
 // Turns the number that was chosen into a percentage, which gets a hedge of its own.
 
+part proofs/percentage
+
 import ./approximation { Approximation, Hedge, hedge_for, is_in_reach, is_right_hedge }
 import ./meaning
-import ./ratio { Denominator, Ratio }
+import ./ratio { Denominator, Kind, Ratio }
 import ./rounding { round, round_honestly }
 
 // The number before the "%" is `numerator / denominator`, so 12.5% is 125/10.
@@ -66,27 +68,16 @@ fn whole_percent(shown: Approximation) -> i128 {
   parts = shown.split()
   fraction = Ratio { numerator: parts.numerator, denominator: parts.denominator }
   if parts.whole == 0 and not parts.is_negative {
+    prove fraction.numerator == shown.numerator
+    prove if shown.numerator > 0 { shown.value.is_partial() }
     return round_honestly(fraction, shown.kind, 100).numerator
   }
 
   prove parts.whole <= 1 << 64
   size = 100 * parts.whole + round(fraction, 100).numerator
-  if parts.is_negative { -size } else { size }
-}
-
-// The first rounding misses by less than 1, and the second by less than a hundredth.
-proof fn stays_in_reach(value: Ratio, top: i128, bottom: Denominator, percent: i128) {
-  require meaning.size_of(meaning.excess(value, top, bottom)) < value.denominator
-  require meaning.size_of(100 * top - percent * bottom) < bottom
-  claim is_in_reach(value, percent, 100)
-
-  excess = meaning.excess(value, percent, 100)
-  second_miss = (100 * top - percent * bottom) * value.denominator
-  prove excess * bottom == 100 * meaning.excess(value, top, bottom) + second_miss
-  prove meaning.size_of(second_miss) <= bottom * value.denominator
-
-  // So together they miss by at most 101 hundredths.
-  prove meaning.size_of(excess) <= 101 * value.denominator
+  percent = if parts.is_negative { -size } else { size }
+  proof rounding_is_nearest(shown.value, shown.kind, percent, shown.numerator, shown.denominator)
+  percent
 }
 
 // Of two results that are compared or shared out, the smaller never gets the larger percentage, and
@@ -95,4 +86,18 @@ pub proof fn keeps_order(a: Approximation, b: Approximation) {
   require a.kind == b.kind and a.denominator == b.denominator and a.is_decimal == b.is_decimal
   claim of(a).denominator == of(b).denominator
   claim if a.numerator <= b.numerator { of(a).numerator <= of(b).numerator }
+
+  low = of(a).numerator
+  high = of(b).numerator
+  scaling_keeps_order(low, high, a.denominator)
+  if a.is_decimal {
+    scaling_keeps_order(a.numerator, b.numerator, 100 * of(a).denominator)
+  } else if a.numerator <= b.numerator and low > high {
+    stays_at_least_one(b.value, b.numerator, b.denominator)
+    prove if b.value.numerator >= b.value.denominator { high >= 100 }
+
+    // Each could have had the other's percentage.
+    prove meaning.is_honest(a.value, a.kind, high, 100)
+    prove meaning.is_honest(b.value, b.kind, low, 100)
+  }
 }

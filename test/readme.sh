@@ -1,6 +1,6 @@
 #!/bin/sh
 # Adds the package to a new project, as README.md says to, and proves, releases and runs README.md's
-# example there.
+# example there, starting with an empty cache.
 #
 # A caller proves the package's guards and claims again, and can refuse code that passes here.
 set -eu
@@ -8,6 +8,7 @@ set -eu
 package=$PWD
 scratch=$(mktemp -d)
 trap 'rm -rf "$scratch"' EXIT
+export STET_CACHE="$scratch/cache"
 
 stet new "$scratch/user" tool empty > /dev/null
 cd "$scratch/user"

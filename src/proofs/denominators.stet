@@ -88,13 +88,28 @@ proof fn gap_closes_slowly(
   prove gap(value, back, bottom) <= gap(value, later_top, later_bottom) + drift
 
   // That numerator may be misleading or out of range, but then a closer one isn't.
-  honest = if 0 < value.numerator < value.denominator {
-    max(1, min(back, if kind == :chance { bottom - 1 } else { bottom }))
+  if 0 < value.numerator < value.denominator {
+    prove whole == 0 or whole == 1
+    if whole == 0 and back >= bottom and kind == :chance {
+      between_is_closer(value, bottom - 1, back, bottom)
+    } else if back < 1 {
+      between_is_closer(value, 1, back, bottom)
+    }
+  } else if back > 1 << 126 {
+    between_is_closer(value, 1 << 126, back, bottom)
+  } else if back < -(1 << 126) {
+    between_is_closer(value, -(1 << 126), back, bottom)
+  }
+}
+
+proof fn between_is_closer(value: Ratio, near: Int, far: Int, bottom: Denominator) {
+  require if near < far {
+    meaning.excess(value, near, bottom) <= 0
   } else {
-    max(-(1 << 126), min(back, 1 << 126))
+    meaning.excess(value, near, bottom) >= 0
   }
 
-  prove gap(value, honest, bottom) <= gap(value, back, bottom)
+  claim gap(value, near, bottom) <= gap(value, far, bottom)
 }
 
 // If some other denominator were exact, its remainder would be too, and that's smaller.
@@ -117,10 +132,13 @@ proof fn exact_denominators_are_multiples(
   rest = other % least
   times = other / least
   top = value.numerator * least / value.denominator
-  if rest != 0 and meaning.suits(value, kind, tolerance, other) {
+  if rest == 0 {
+    // A multiple of an exact denominator is exact.
+    multiple_divides(value.numerator * other, times * top, value.denominator)
+  } else if meaning.suits(value, kind, tolerance, other) {
     exact_means(value, kind, tolerance, rest)
     other_top = value.numerator * other / value.denominator
-    prove value.numerator * rest == (other_top - times * top) * value.denominator
+    multiple_divides(value.numerator * rest, other_top - times * top, value.denominator)
   }
 }
 
@@ -135,9 +153,16 @@ proof fn exact_means(value: Ratio, kind: Kind, tolerance: Tolerance, bottom: Den
   }
 }
 
-proof fn multiple_divides(times: Int, divisor: Int) {
-  require divisor >= 1
-  claim times * divisor % divisor == 0
+proof fn multiple_divides(multiple: Int, times: Int, divisor: Int) {
+  require divisor >= 1 and multiple == times * divisor
+  claim multiple % divisor == 0
+}
+
+proof fn divides_in_turn(large: Int, middle: Int, small: Int) {
+  require middle >= 1 and small >= 1 and large % middle == 0 and middle % small == 0
+  claim large % small == 0
+
+  multiple_divides(large, large / middle * (middle / small), small)
 }
 
 spec fn divides_both(divisor: Int, a: Int, b: Int) -> Bool {
@@ -153,8 +178,7 @@ spec fn bezout(a: Int, b: Int) -> (Int, Int) {
   (x, y) = bezout(b, a % b)
   divisor = b * x + a % b * y
   prove a * y + b * (x - a / b * y) == divisor
-  prove a == (a / b * (b / divisor) + a % b / divisor) * divisor
-  proof multiple_divides(a / b * (b / divisor) + a % b / divisor, divisor)
+  proof multiple_divides(a, a / b * (b / divisor) + a % b / divisor, divisor)
   (y, x - a / b * y)
 }
 
@@ -164,12 +188,28 @@ proof fn common_multiples(a: Denominator, b: Denominator, divisor: Int, other: D
   spec least = a / divisor * b
   claim least >= 1 and (other % least == 0) == (other % a == 0 and other % b == 0)
 
-  if other % a == 0 and other % b == 0 {
+  prove a / divisor >= 1
+  prove least >= 1
+  if other % least == 0 {
+    multiple_divides(least, b / divisor, a)
+    multiple_divides(least, a / divisor, b)
+    divides_in_turn(other, least, a)
+    divides_in_turn(other, least, b)
+  } else if other % a == 0 and other % b == 0 {
     (x, y) = bezout(a, b)
     sum = a * x + b * y
     prove divisor % sum == 0
-
-    // So `other` is a multiple of a * b / sum, and that's a multiple of `least`.
-    prove other * sum == (other / b * x + other / a * y) * a * b
+    least_divides(a, b, divisor, x * (divisor / sum), y * (divisor / sum), other)
   }
+}
+
+proof fn least_divides(a: Int, b: Int, divisor: Int, x: Int, y: Int, other: Int) {
+  require a >= 1 and b >= 1 and other % a == 0 and other % b == 0
+  require divides_both(divisor, a, b) and divisor == a * x + b * y
+  claim other % (a / divisor * b) == 0
+
+  times = other / b * x + other / a * y
+  prove other * divisor == times * a * b
+  scaling_keeps_order(other, times * (a / divisor * b), divisor)
+  multiple_divides(other, times, a / divisor * b)
 }

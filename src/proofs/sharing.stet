@@ -26,6 +26,9 @@ spec fn first_of(whole: Whole, rank: Int) -> Int {
     0 <= result < whole.ranks.size and whole.ranks[result] == rank
   }
 
+  prove if 0 <= rank < whole.tallies.size { whole.tallies[rank].times > 0 }
+  prove if 0 <= rank < whole.tallies.size { whole.ranks.count(other => other == rank) > 0 }
+
   whole.ranks.find_where(other => other == rank) else 0
 }
 
