@@ -196,8 +196,14 @@ pub fn approximate_together(
   approximation.all_over(values, kind, denominator, is_decimal: found is none)
 }
 
-// A result for each count, and whether the numbers that are shown add up to exactly 1.
-pub data Shares { parts: List<Approximation>, adds_up: Bool }
+pub data Shares {
+  // There's a result for each count.
+  parts: List<Approximation>,
+  // The numbers that were chosen add up to exactly 1.
+  adds_up: Bool,
+  // The numbers that `:percent` writes for them add up to exactly 100, whatever their hedges.
+  percentages_add_up: Bool,
+}
 
 spec fn Shares.values(self) -> [Ratio] { @parts.map(part => part.value) }
 spec fn Shares.tops(self) -> [Int] { shares.tops_of(@parts) }
@@ -311,5 +317,6 @@ pub fn approximate_shares(counts: [Int], tolerance: Tolerance, denominators: Den
   }
 
   prove every part in parts { 0 <= part.numerator <= part.denominator }
-  Shares { adds_up: shares.add_up(parts), parts }
+  adds_up = shares.add_up(parts)
+  Shares { adds_up, percentages_add_up: adds_up, parts }
 }

@@ -1,6 +1,8 @@
 // Percentages, as a caller sees them.
 
-import fractions { Denominators, Hedging, Kind, Ratio, Tolerance, approximate }
+import fractions {
+  Denominators, Hedging, Kind, Ratio, Shares, Tolerance, approximate, approximate_shares,
+}
 
 const a_hundredth: Tolerance = :absolute(Ratio { numerator: 1, denominator: 100 })
 
@@ -46,13 +48,49 @@ test "rounding to a percentage can be a far miss" {
 }
 
 test "shares add up by the numbers that were chosen" {
-  poll = fractions.approximate_shares([612, 355, 237], a_hundredth, :one_of([100]))
+  poll = approximate_shares([612, 355, 237], a_hundredth, :one_of([100]))
   expect poll.parts.map(part => part.write(:percent))
     == ["nearly 51%", "just over 29%", "nearly 20%"]
 
-  thirds = fractions.approximate_shares([1, 1, 1], each(a_hundredth, :exact), :up_to(10))
+  thirds = approximate_shares([1, 1, 1], each(a_hundredth, :exact), :up_to(10))
   expect thirds.parts.map(part => part.write(:percent)) == List.filled(3, "just over 33%")
   expect poll.adds_up and thirds.adds_up
+}
+
+fn percentages(shares: Shares) -> List<Text> { shares.parts.map(part => part.write(:percent)) }
+
+test "shares that add up are told when their percentages don't" {
+  fortieths = approximate_shares(List.filled(40, 1), :exact, :up_to(100))
+  thirds = approximate_shares([1, 1, 1], :exact, :up_to(100))
+  eighths = approximate_shares([1, 3, 4], :exact, :up_to(100))
+  expect percentages(fortieths) == List.filled(40, "nearly 3%")
+  expect percentages(eighths) == ["nearly 13%", "nearly 38%", "50%"]
+  for shares in [fortieths, thirds, eighths] {
+    expect shares.adds_up and not shares.percentages_add_up
+  }
+}
+
+test "percentages add up if their roundings cancel" {
+  shares = approximate_shares([1, 2], :exact, :up_to(100))
+  expect percentages(shares) == ["just over 33%", "nearly 67%"]
+  expect shares.adds_up and shares.percentages_add_up
+}
+
+test "hedges play no part in the sum of the percentages" {
+  two = approximate_shares([999, 1], :exact, :one_of([1000]))
+  expect percentages(two) == ["more than 99%", "less than 1%"]
+  expect two.adds_up and two.percentages_add_up
+
+  three = approximate_shares([998, 1, 1], :exact, :one_of([1000]))
+  expect three.adds_up and not three.percentages_add_up
+}
+
+test "percentages can add up though their shares don't" {
+  shares = approximate_shares([3, 7, 7, 7], :absolute(Ratio(1, 1000)), :one_of([1000]))
+  expect shares.parts.map(part => "{part}")
+    == ["125/1000"] + List<Text>.filled(3, "nearly 292/1000")
+  expect percentages(shares) == ["nearly 13%"] + List<Text>.filled(3, "just over 29%")
+  expect not shares.adds_up and shares.percentages_add_up
 }
 
 test "a decimal's point moves two places, and it keeps those that are left" {
