@@ -244,8 +244,11 @@ pub fn approximate_shares(counts: [Int], tolerance: Tolerance, denominators: Den
     }
   }
 
-  // The caller is told truly whether they add up.
+  // The caller is told truly whether they add up, and whether their percentages do.
   claim if succeeds { result.adds_up == (result.tops().sum() == result.bottom()) }
+  claim if succeeds {
+    result.percentages_add_up == shares.make_a_hundred(result.parts)
+  }
 
   // If an allowed denominator can be shared out, the smallest one is, in the best way. If not, the
   // fewest decimal places are. If none can be, the shares are just compared.

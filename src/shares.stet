@@ -5,6 +5,7 @@ import ./approximation { Approximation }
 import ./decimals
 import ./denominators as choosing { Denominators }
 import ./meaning
+import ./percentage
 import ./ratio { Denominator, Tolerance }
 import ./sharing { share_out }
 import ./ways
@@ -140,4 +141,11 @@ pub fn add_up(parts: [Approximation]) -> Bool {
   }
 
   sum == parts[0].denominator
+}
+
+// The percentages have the same number of places, and their sum is 100.
+pub spec fn make_a_hundred(parts: [Approximation]) -> Bool {
+  every part in parts {
+    parts.sum(each => percentage.of(each).numerator) == 100 * percentage.of(part).denominator
+  }
 }

@@ -2,6 +2,7 @@
 
 import big { Integer }
 import fractions { Approximation, Denominators, Hedging, Kind, Ratio, Style, Tolerance }
+import random
 import unicode
 
 // `side` is 1 if the words say that the value is larger than the number, -1 if smaller, and 0 if
@@ -273,6 +274,11 @@ fn check_shares(counts: [Int], tolerance: Tolerance, denominators: Denominators)
   }
 
   expect shares.adds_up == (sum == denominator)
+
+  finest = 10.pow(18)
+  percentages = shares.parts.map(part => read_text(part.write(:percent)))
+  expect shares.percentages_add_up
+    == (percentages.sum(each => each.top * (finest / each.bottom)) == finest)
 }
 
 test "so do the texts of shares, which add up just when they're said to" {
@@ -281,6 +287,17 @@ test "so do the texts of shares, which add up just when they're said to" {
     for tied in 1..=20 {
       check_shares([first, tied, tied], :absolute(Ratio(1, 4)), denominators)
     }
+  }
+}
+
+test "so do those of drawn surveys, as fractions and as decimals" {
+  denominators = each(Denominators.up_to(20), :one_of([100]), :one_of([1000]), :one_of([]))
+  tolerance = each(Tolerance.absolute(Ratio(1, 50)), :absolute(Ratio(1, 5000)), :exact)
+  var rng = random.new(1)
+  for _ in 0..60 {
+    spread = [4, 30, 1000][rng.below(3)]
+    counts = List.filled_by(2 + rng.below(5), _ => 1 + rng.below(spread))
+    check_shares(counts, tolerance, denominators)
   }
 }
 
