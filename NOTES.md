@@ -1,13 +1,11 @@
 # Notes
 
 ## Open questions
-- Is "less than 1%" what you want for the fraction 1/1000? Rounding it to the nearest whole
-  percentage, as the ticket for that style asks, gives 0%, and 999/1000 gives 100%. That breaks rule
-  4 and SPEC.md, so the rule wins: they're "less than 1%" and, as a chance, "more than 99%".
+None.
 
 ## Rules that must always hold
 These hold for amounts as they do for chances. For the shares of one whole, a denominator or a number
-of places only "does" if it can be shared out, unless none can. A tolerance, and adding up, speak of
+of places only "does" if it can be shared out, unless none can. A tolerance, and sharing out, speak of
 the numbers that were chosen, and not of the percentages that they're rounded to.
 1. A fraction that I'm shown has a denominator that I allowed, and is within my tolerance.
 2. No smaller denominator that I allowed would have done, and I only get a decimal if none would.
@@ -25,7 +23,7 @@ the numbers that were chosen, and not of the percentages that they're rounded to
 9. If I ask for exact results, none is out by more than 0.1% or by more than 0.001, whenever 18
    places are enough for every value.
 10. Shares add up to exactly one whole whenever there's a way to share them out, and I'm always told
-    truly whether they do.
+    truly whether they do, and separately, whether their percentages add up to exactly 100.
 11. No smaller denominator that I allowed could have been shared out, and I only get decimals if
     none could.
 12. Making them add up never takes a fraction outside my tolerance, turns a hedge the wrong way,

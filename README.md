@@ -94,11 +94,15 @@ second rounding.**
 - The hedge compares the true value with the percentage, so it may not be the result's `hedge`.
 - The tolerance, even `:exact`, and `adds_up` speak of the numbers that were chosen. Three exact
   thirds add up, though each is `just over 33%`.
+- **For a footnote under percentages, check `percentages_add_up`.** It says whether the percentages
+  that are written for the shares add up to exactly 100. Hedges play no part, so `less than 1%` counts
+  as 1. Either it or `adds_up` can be true without the other.
 
 ## Shares of one whole
 `approximate_shares` takes whole counts, such as votes or cents, and rounds their shares so that they
 add up to 1. Its `parts` are a result for each count, in order and over one denominator. They're
-chances, and `adds_up` says whether the numbers shown add up to exactly 1. It fails with a
+chances. `adds_up` says whether the numbers that were chosen add up to exactly 1, and
+`percentages_add_up` whether their percentages add up to exactly 100. The call fails with a
 `CountsError`: `:negative_count` if there's one, and otherwise `:zero_total`, or `:total_too_large`
 for a total above 9,223,372,036,854,775,807.
 
@@ -171,6 +175,7 @@ For `approximate_shares`:
 - It fails just for a negative count, a total of 0 or a total that's too large, and says which.
 - Each result stands for its count over the total, and `adds_up` is true just when the numbers that
   were chosen add up to 1.
+- `percentages_add_up` is true just when the numbers that `:percent` works out add up to 100.
 - It follows the four steps under "Shares of one whole", and picks the way that wins there. So the
   shares add up whenever an allowed denominator, or a decimal, can be shared out by those steps.
 
@@ -196,8 +201,8 @@ The proofs stop at a result's fields, and at a percentage's number and hedge.
 **Turning those into text is only tested.**
 - tests/reading.tests reads back each style and kind, with and without `:about`. It checks the
   number, a decimal's places, the style, the side that the hedge names, whether it calls the miss
-  near, and that a count follows "minus". It also adds up the texts of shares, and works out
-  each percentage again with big integers.
+  near, and that a count follows "minus". It also adds up the texts of shares and of their
+  percentages, and works out each percentage again with big integers.
 - tests/model.tests compares the fields with a slow search on small values, in case a claim is
   worded wrongly. tests/shares_model.tests does so for shares, by trying every way to round them.
 - test/readme.sh adds the package to a new project with `stet add`, and proves, releases and runs

@@ -320,6 +320,13 @@ pub fn approximate_shares(counts: [Int], tolerance: Tolerance, denominators: Den
   }
 
   prove every part in parts { 0 <= part.numerator <= part.denominator }
-  adds_up = shares.add_up(parts)
-  Shares { adds_up, percentages_add_up: adds_up, parts }
+  prove every part in parts {
+    part.denominator == parts[0].denominator and part.is_decimal == parts[0].is_decimal
+  }
+
+  Shares {
+    adds_up: shares.add_up(parts),
+    percentages_add_up: shares.percentages_add_up(parts),
+    parts,
+  }
 }

@@ -28,5 +28,5 @@ fn main() {
   // Hundredths aren't rounded again, so their percentages add up whenever they do.
   hundredths = fractions.approximate_shares(votes, :absolute(Ratio(1, 100)), :one_of([100]))
   for at, share in hundredths.parts { Console.print("{answers[at]}: {share.write(:percent)}") }
-  if not hundredths.adds_up { Console.print("These don't add up, because of rounding.") }
+  if not hundredths.percentages_add_up { Console.print("These don't add up, because of rounding.") }
 }

@@ -39,6 +39,9 @@ pub fn of(shown: Approximation) -> Percentage {
   claim (value.numerator < 0)
     == (result.numerator < 0 or (result.numerator == 0 and result.hedge == :well_under))
 
+  // A number from 0 to 1 gets a percentage from 0 to 100.
+  claim if 0 <= shown.numerator <= shown.denominator { 0 <= result.numerator <= bottom }
+
   // Moving the point doesn't change the number, so the hedge stays. A decimal with fewer places is
   // already a whole percentage.
   if shown.is_decimal and shown.denominator > 100 {

@@ -145,7 +145,30 @@ pub fn add_up(parts: [Approximation]) -> Bool {
 
 // The percentages have the same number of places, and their sum is 100.
 pub spec fn make_a_hundred(parts: [Approximation]) -> Bool {
+  opaque
+
   every part in parts {
     parts.sum(each => percentage.of(each).numerator) == 100 * percentage.of(part).denominator
   }
+}
+
+// Whether the percentages that are written for these chances, which are from one call, make 100.
+pub fn percentages_add_up(parts: [Approximation]) -> Bool {
+  proved require parts.size > 0 and every part in parts { 0 <= part.numerator <= part.denominator }
+  proved require every part in parts {
+    part.denominator == parts[0].denominator and part.is_decimal == parts[0].is_decimal
+  }
+
+  claim result == make_a_hundred(parts)
+
+  hundred = 100 * i128(percentage.of(parts[0]).denominator)
+  var sum: i128 = 0
+  for at, part in parts {
+    invariant sum == parts[..at].sum(each => percentage.of(each).numerator)
+    invariant 0 <= sum <= at * (1 << 63)
+
+    sum += percentage.of(part).numerator
+  }
+
+  sum == hundred
 }
