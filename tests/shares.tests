@@ -1,7 +1,10 @@
 // Shares of one whole, as a caller sees them.
 
-import fractions { Denominators, Ratio, Style, Tolerance, approximate_shares, approximate_together }
+import fractions {
+  Denominators, Ratio, Shares, Style, Tolerance, approximate_shares, approximate_together,
+}
 
+const hundredths: Denominators = :one_of([100])
 const tenths_or_hundredths: Denominators = :one_of([100, 10])
 const halves_or_quarters: Denominators = :one_of([2, 4])
 
@@ -75,6 +78,39 @@ test "three equal counts add up in thirds, and are said not to in hundredths" {
 test "shares that can't be shared out are still said to add up if they do" {
   expect texts([1, 2], one_in(Int.max_value()), halves_or_quarters)
     == ["just over 0.333333333333333333", "nearly 0.666666666666666667"]
+}
+
+// Returns the different texts, and then whether the shares add up, and whether their percentages
+// do.
+fn summary(shares: Shares, style: Style) -> (List<Text>, Bool, Bool) {
+  var different = shares.parts.map(part => part.write(style))
+  different.dedup()
+  (different, shares.adds_up, shares.percentages_add_up)
+}
+
+test "shares that would need many more places to add up are only compared" {
+  (tolerance, denominators, small, large) = each(
+    (one_in(100), hundredths, "just over 4/100", "just over 17/100"),
+    (one_in(100), halves_or_quarters, "just over 0.04", "just over 0.17"),
+    (Tolerance.exact, hundredths, "nearly 0.0435", "just over 0.1739"),
+  )
+
+  shares = approximate_shares(List.filled(19, 1) + [4], tolerance, denominators)
+  expect summary(shares, :mixed) == ([small, large], false, false)
+}
+
+test "adding up may cost two more places, but not three" {
+  expect summary(approximate_shares([3, 3, 3, 8], one_in(100), hundredths), :percent)
+    == (["nearly 17.65%", "just over 47.05%"], true, true)
+  expect summary(approximate_shares([2, 7, 7, 7], one_in(100), hundredths), :percent)
+    == (["nearly 9%", "just over 30%"], false, false)
+}
+
+test "places that the shares need anyway are kept" {
+  expect summary(approximate_shares([10_000_000_000, 1, 1], one_in(100), :up_to(10_000)), :percent)
+    == (["just over 99.99999998%", "nearly 0.00000001%"], true, true)
+  expect summary(approximate_shares([1023, 1], :exact, hundredths), :percent)
+    == (["99.90234375%", "0.09765625%"], true, true)
 }
 
 test "counts that make no whole are a failure that says why" {
