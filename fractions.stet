@@ -274,6 +274,13 @@ pub fn approximate_shares(counts: [Int], tolerance: Tolerance, denominators: Den
     }
   }
 
+  // Adding up never costs a decimal more than two places.
+  claim if succeeds and result.are_decimals() {
+    every compared in approximate_together(result.values(), tolerance, :one_of([])) {
+      result.bottom() <= 100 * compared.denominator
+    }
+  }
+
   // Whether or not they add up, fractions have an allowed denominator and are within the tolerance.
   claim if succeeds and not result.are_decimals() {
     choosing.allows(denominators, result.bottom()) and every part in result.parts {

@@ -1,5 +1,5 @@
 // Compares `approximate_shares` with trying every way to round. This is written from the rules for
-// sharing out, and shares no code with the package.
+// sharing out, and only uses the package to compare, which model.tests checks.
 
 import fractions { Denominator, Denominators, Ratio, Tolerance }
 import random
@@ -51,9 +51,16 @@ fn best_way(counts: [Int], limits: [Limit], bottom: Int) -> List<Int>? {
   ways.min_by(tops => (misses(counts, tops, bottom).sum(), tops.map(top => -top)))
 }
 
-fn decimal_bottoms(counts: [Int]) -> List<Int> {
+fn places_to_compare(counts: [Int], limit: Limit) -> Int {
+  values = counts.map(count => Ratio(count, counts.sum()))
+  compared = fractions.approximate_together(values, limit.tolerance(), :one_of([]))
+  "{compared[0].denominator}".size - 1
+}
+
+fn decimal_bottoms(counts: [Int], limit: Limit) -> List<Int> {
   total = i128(counts.sum())
-  List.filled_by(19, places => 10.pow(places)).filter(bottom => counts.all(count => {
+  most = min(places_to_compare(counts, limit) + 2, 18)
+  List.filled_by(most + 1, places => 10.pow(places)).filter(bottom => counts.all(count => {
     not hides(counts, count, (2 * i128(count) * bottom + total) / (2 * total), bottom)
   }))
 }
@@ -75,10 +82,12 @@ fn slow_choice(counts: [Int], limit: Limit, denominators: Denominators) -> Choic
   }
 
   if first_way(counts, [limit], allowed, false) is some(found) { return found }
-  if first_way(counts, [limit], decimal_bottoms(counts), true) is some(found) { return found }
+
+  powers = decimal_bottoms(counts, limit)
+  if first_way(counts, [limit], powers, true) is some(found) { return found }
   if limit.thousandths > 0 { return none }
   rough = [true, false].map(is_relative => Limit { thousandths: 1, is_relative })
-  first_way(counts, rough, decimal_bottoms(counts), true)
+  first_way(counts, rough, powers, true)
 }
 
 fn check(counts: [Int], limit: Limit, denominators: Denominators) {
