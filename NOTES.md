@@ -23,7 +23,8 @@ the numbers that were chosen, and not of the percentages that they're rounded to
 9. If I ask for exact results, none is out by more than 0.1% or by more than 0.001, whenever 18
    places are enough for every value.
 10. Shares add up to exactly one whole whenever there's a way to share them out, and I'm always told
-    truly whether they do, and separately, whether their percentages add up to exactly 100.
+    truly whether they do, and separately, whether their percentages add up to exactly 100. Adding up
+    never costs a decimal more than two places, so a way that would doesn't count.
 11. No smaller denominator that I allowed could have been shared out, and I only get decimals if
     none could.
 12. Making them add up never takes a fraction outside my tolerance, turns a hedge the wrong way,

@@ -112,9 +112,11 @@ that the numerators add up to it. An exact share stays exact, none between 0 and
 smallest sum wins, and a tie goes to the way that gives more to the largest count on which they
 differ. You get the first of these that there is:
 1. The smallest allowed denominator that can be shared out.
-2. The fewest decimal places, up to 18, that can be, and at which ordinary rounding would take no
-   share between 0 and 1 to 0 or 1.
-3. With a tolerance of 0, the same within both 0.1% and 0.001.
+2. The fewest decimal places that can be, and at which ordinary rounding would take no share between
+   0 and 1 to 0 or 1. **Adding up costs two places at most:** there are never more than 18, nor over
+   two more than `approximate_together` would give the shares, with your tolerance and no denominator
+   allowed.
+3. With a tolerance of 0, the same within both 0.1% and 0.001, and with the same limit on places.
 4. What `approximate_together` gives. **These may not add up,** as with three equal counts in
    hundredths, so check `adds_up`.
 
@@ -178,6 +180,7 @@ For `approximate_shares`:
 - `percentages_add_up` is true just when the numbers that `:percent` works out add up to 100.
 - It follows the four steps under "Shares of one whole", and picks the way that wins there. So the
   shares add up whenever an allowed denominator, or a decimal, can be shared out by those steps.
+- Decimals never have over two places more than comparing the shares as decimals would give.
 
 For `:percent`, on any result of the three calls:
 - It's hedged just when the percentage isn't the true value. The hedge names the value's true side,

@@ -216,8 +216,9 @@ spec fn Shares.are_decimals(self) -> Bool { @parts.size > 0 and @parts[0].is_dec
 
 // Returns each count's share of their total, in the same order, over the smallest allowed
 // denominator that can be shared out so that they add up to 1. A share may be rounded the farther
-// way for that. If there's no such denominator, they're decimals, and if those can't be shared out
-// either, they're what `approximate_together` gives.
+// way for that. If there's no such denominator, they're decimals, with at most two more places than
+// comparing them would take. If those can't be shared out either, they're what
+// `approximate_together` gives.
 //
 // With `:up_to`, this may try each denominator in turn. README.md says which searches are slow.
 pub fn approximate_shares(counts: [Int], tolerance: Tolerance, denominators: Denominators) -> Shares
@@ -251,7 +252,7 @@ pub fn approximate_shares(counts: [Int], tolerance: Tolerance, denominators: Den
   }
 
   // If an allowed denominator can be shared out, the smallest one is, in the best way. If not, the
-  // fewest decimal places are. If none can be, the shares are just compared.
+  // fewest decimal places are. If none that are few enough can be, the shares are just compared.
   claim if succeeds {
     values = result.values()
     limits = ways.decimal_limits(values, tolerance)
@@ -265,10 +266,10 @@ pub fn approximate_shares(counts: [Int], tolerance: Tolerance, denominators: Den
           result.tops(),
           result.bottom(),
         )
-    } else if ways.has_decimal_way(values, limits) {
+    } else if ways.has_decimal_way(values, tolerance, limits) {
       result.adds_up
         and result.are_decimals()
-        and ways.is_best_decimal_way(values, limits, result.tops(), result.bottom())
+        and ways.is_best_decimal_way(values, tolerance, limits, result.tops(), result.bottom())
     } else {
       result.parts == approximate_together(values, tolerance, denominators)
     }
@@ -326,7 +327,28 @@ pub fn approximate_shares(counts: [Int], tolerance: Tolerance, denominators: Den
     0 <= part.value.numerator <= part.value.denominator and part.value.denominator == whole.total
   }
 
+  // Over one total, the smaller count is the smaller value.
+  prove every a in parts {
+    every b in parts {
+      if a.value.numerator <= b.value.numerator { a.numerator <= b.numerator }
+    }
+  } by {
+    prove meaning.excess(a.value, b.value.numerator, b.value.denominator) <= 0
+  }
+
   prove every part in parts { 0 <= part.numerator <= part.denominator }
+  prove every compared: Denominator {
+    if parts[0].is_decimal
+        and meaning.has_right_places(whole.shares, :chance, tolerance, compared) {
+      parts[0].denominator <= 100 * compared
+    }
+  } by {
+    ways.short_enough_means(whole.shares, tolerance, compared)
+    if meaning.has_right_places(whole.shares, :chance, tolerance, parts[0].denominator) {
+      ways.short_enough_means(whole.shares, tolerance, parts[0].denominator)
+    }
+  }
+
   prove every part in parts {
     part.denominator == parts[0].denominator and part.is_decimal == parts[0].is_decimal
   }

@@ -174,6 +174,8 @@ pub spec fn has_right_places(
   tolerance: Tolerance,
   bottom: Int,
 ) -> Bool {
+  opaque
+
   is_possible = any other: Denominator { is_enough_places(values, kind, [tolerance], other) }
   if allows_no_miss(tolerance) and not is_possible {
     is_fewest_places(values, kind, [a_tenth_of_a_percent(), a_thousandth()], bottom)

@@ -6,7 +6,7 @@ import ./decimals
 import ./denominators as choosing { Denominators }
 import ./meaning
 import ./percentage
-import ./ratio { Denominator, Tolerance }
+import ./ratio { Denominator, Ratio, Tolerance }
 import ./sharing { share_out }
 import ./ways
 import ./whole as counting { Whole }
@@ -34,23 +34,35 @@ pub fn as_fractions(whole: Whole, tolerance: Tolerance, denominators: Denominato
 
 pub fn as_decimals(whole: Whole, tolerance: Tolerance) -> Way? {
   spec limits = ways.decimal_limits(whole.shares, tolerance)
-  claim (result is not none) == ways.has_decimal_way(whole.shares, limits)
+  claim (result is not none) == ways.has_decimal_way(whole.shares, tolerance, limits)
   claim if result is some(way) {
-    ways.is_best_decimal_way(whole.shares, limits, way.numerators, way.denominator)
+    ways.is_best_decimal_way(whole.shares, tolerance, limits, way.numerators, way.denominator)
   }
 
-  if shortest(whole, [tolerance]) is some(found) { return found }
+  if shortest(whole, tolerance, [tolerance]) is some(found) { return found }
   if not tolerance.is_zero() { return none }
-  shortest(whole, [decimals.a_tenth_of_a_percent, decimals.a_thousandth])
+  shortest(whole, tolerance, [decimals.a_tenth_of_a_percent, decimals.a_thousandth])
 }
 
-fn shortest(whole: Whole, tolerances: [Tolerance]) -> Way? {
-  claim (result is not none) == ways.has_decimal_way(whole.shares, tolerances)
+fn shortest(whole: Whole, tolerance: Tolerance, limits: [Tolerance]) -> Way? {
+  claim (result is not none) == ways.has_decimal_way(whole.shares, tolerance, limits)
   claim if result is some(way) {
-    ways.is_best_decimal_way(whole.shares, tolerances, way.numerators, way.denominator)
+    ways.is_best_decimal_way(whole.shares, tolerance, limits, way.numerators, way.denominator)
   }
 
-  smallest_of(whole, tolerances, decimals.honest_powers(whole.shares))
+  smallest_of(whole, limits, powers_to_try(whole.shares, tolerance))
+}
+
+// Adding up may cost two more places than comparing the shares does.
+fn powers_to_try(shares: [Ratio], tolerance: Tolerance) -> List<Denominator> {
+  claim every power: Denominator {
+    result.has(power)
+      == (meaning.is_honest_power(shares, power) and ways.is_short_enough(shares, tolerance, power))
+  }
+
+  compared = decimals.denominator_for(shares, :chance, tolerance)
+  proof ways.short_enough_means(shares, tolerance, compared)
+  decimals.honest_powers(shares).filter(power => power <= 100 * i128(compared))
 }
 
 fn smallest_of(whole: Whole, tolerances: [Tolerance], listed: [Denominator]) -> Way? {

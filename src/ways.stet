@@ -96,32 +96,63 @@ pub spec fn is_best_allowed_way(
     }
 }
 
-// These decimal places can be shared out, and aren't passed over.
-pub spec fn can_share_places(shares: [Ratio], tolerances: [Tolerance], bottom: Int) -> Bool {
-  meaning.is_honest_power(shares, bottom) and can_share_out(shares, tolerances, bottom)
+// This has at most two more places than comparing the shares as decimals would give.
+pub spec fn is_short_enough(shares: [Ratio], tolerance: Tolerance, bottom: Int) -> Bool {
+  opaque
+
+  any compared: Denominator {
+    meaning.has_right_places(shares, :chance, tolerance, compared) and bottom <= 100 * compared
+  }
 }
 
-pub spec fn has_decimal_way(shares: [Ratio], tolerances: [Tolerance]) -> Bool {
-  any bottom: Denominator { can_share_places(shares, tolerances, bottom) }
+// Only one number of places is right for comparing.
+pub proof fn short_enough_means(shares: [Ratio], tolerance: Tolerance, compared: Denominator) {
+  require meaning.has_right_places(shares, :chance, tolerance, compared)
+  claim every bottom: Denominator {
+    is_short_enough(shares, tolerance, bottom) == (bottom <= 100 * compared)
+  }
+
+  prove every other: Denominator {
+    if meaning.has_right_places(shares, :chance, tolerance, other) { other == compared }
+  }
+}
+
+// These decimal places can be shared out within the limits, and aren't passed over. The caller's
+// own tolerance decides how many are too many.
+pub spec fn can_share_places(
+  shares: [Ratio],
+  tolerance: Tolerance,
+  limits: [Tolerance],
+  bottom: Int,
+) -> Bool {
+  meaning.is_honest_power(shares, bottom)
+    and is_short_enough(shares, tolerance, bottom)
+    and can_share_out(shares, limits, bottom)
+}
+
+pub spec fn has_decimal_way(shares: [Ratio], tolerance: Tolerance, limits: [Tolerance]) -> Bool {
+  any bottom: Denominator { can_share_places(shares, tolerance, limits, bottom) }
 }
 
 // It's the best way to share out the fewest places that can be.
 pub spec fn is_best_decimal_way(
   shares: [Ratio],
-  tolerances: [Tolerance],
+  tolerance: Tolerance,
+  limits: [Tolerance],
   tops: [Int],
   bottom: Int,
 ) -> Bool {
   meaning.is_honest_power(shares, bottom)
-    and is_best_way(shares, tolerances, tops, bottom)
+    and is_short_enough(shares, tolerance, bottom)
+    and is_best_way(shares, limits, tops, bottom)
     and every other: Denominator {
-      if can_share_places(shares, tolerances, other) { bottom <= other }
+      if can_share_places(shares, tolerance, limits, other) { bottom <= other }
     }
 }
 
 // Decimals keep to the tolerance, unless it's 0 and they can't. Then they keep to 0.1% and 0.001.
 pub spec fn decimal_limits(shares: [Ratio], tolerance: Tolerance) -> [Tolerance] {
-  if meaning.allows_no_miss(tolerance) and not has_decimal_way(shares, [tolerance]) {
+  if meaning.allows_no_miss(tolerance) and not has_decimal_way(shares, tolerance, [tolerance]) {
     [meaning.a_tenth_of_a_percent(), meaning.a_thousandth()]
   } else {
     [tolerance]
