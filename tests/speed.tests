@@ -1,6 +1,6 @@
 // Searches whose answers are far too large to count up to. A slow one fails by running out of time.
 
-import fractions { Denominator, Kind, Ratio, Tolerance }
+import fractions { Denominator, Denominators, Kind, Ratio, Tolerance }
 import random
 
 type Thousandths = Int where 1 <= it <= 1000
@@ -121,4 +121,30 @@ test "so are exact shares, however large their total" {
 test "so is a long list of shares that has few different counts" {
   counts = List.filled_by(20_000, at => 1 + at % 7)
   expect fractions.approximate_shares(counts, anything, :up_to(100_000)).adds_up
+}
+
+// The same denominators as `:up_to(largest)`, in a drawn order.
+fn shuffled_up_to(largest: Size) -> Denominators {
+  var listed = List.filled_by(largest, at => Denominator(at + 1)), rng = random.new(1)
+  rng.shuffle(edit listed)
+  :one_of(listed)
+}
+
+// Any denominator suits a whole number, so a search mustn't go through those again for each one.
+test "a long list of denominators is quick too, wherever the values that rule them out are" {
+  var rng = random.new(2), drawn = List<Ratio>()
+  for _ in 0..each(3, 30_000) { drawn.push(Ratio(rng.below(120_000) - 30_000, 30_000)) }
+  wholes = List.filled_by(30_000, at => Ratio { numerator: at, denominator: 1 })
+  values = each(drawn + wholes, wholes + drawn)
+
+  tolerance = each(Tolerance.exact, :absolute(Ratio(1, 50_000)), :relative(Ratio(1, 1000)))
+  expect fractions.approximate_together(values, tolerance, shuffled_up_to(100_000))
+    == fractions.approximate_together(values, tolerance, :up_to(100_000))
+}
+
+test "and so it is for shares" {
+  counts = List.filled_by(each(3, 30_000), at => 1 + at % 7) + [each(1, 1_000_000_000)]
+  tolerance = each(Tolerance.exact, :absolute(Ratio(1, 100)))
+  expect fractions.approximate_shares(counts, tolerance, shuffled_up_to(100_000))
+    == fractions.approximate_shares(counts, tolerance, :up_to(100_000))
 }
