@@ -213,7 +213,8 @@ The proofs stop at a result's fields, and at a percentage's number and hedge.
   empty cache.
 
 The speeds above were measured by hand. tests/speed.tests only shows that searches with tiny values,
-huge denominators or long lists finish within a test's time limit.
+huge denominators or long lists finish within a test's time limit. test/long_list.sh gives a million
+values two seconds, with ten thousand listed denominators.
 
 To check a change, run `stet prove --thorough`, and then `stet test --thorough --scripts`. Run
 slow/callers.sh too: a caller has to find the proofs again, so none of them may take a long search.

@@ -4,7 +4,7 @@ part proofs/denominators
 
 import ./meaning
 import ./ratio { Allowance, Denominator, Kind, Ratio, Tolerance, allowance }
-import ./rounding { all_fit, fits, round, round_honestly }
+import ./rounding { fits, round, round_honestly }
 import ./search { Interval, simplest_in }
 
 // The denominators that a result may have. A list can be in any order.
@@ -27,8 +27,7 @@ pub fn smallest(
   claim is_smallest(result, values, kind, tolerance, denominators)
 
   match denominators {
-    :one_of(listed) =>
-      listed.filter(denominator => all_fit(values, kind, tolerance, denominator)).min()
+    :one_of(listed) => smallest_listed(values, kind, tolerance, listed)
     :up_to(largest) if tolerance.is_zero() => least_common(values, kind, tolerance, largest)
     :up_to(largest) => smallest_up_to(values, kind, tolerance, largest)
   }
@@ -49,6 +48,44 @@ spec fn is_smallest(
         answer is some(found) and found <= other
       }
     }
+}
+
+// Each value moves the search up the list, until they all leave it where it is. Trying each
+// denominator from the first value on would be slow if both lists were long.
+fn smallest_listed(
+  values: [Ratio],
+  kind: Kind,
+  tolerance: Tolerance,
+  listed: [Denominator],
+) -> Denominator? {
+  claim if result is some(found) {
+    listed.has(found) and meaning.suits_all(values, kind, tolerance, found)
+  }
+
+  claim every other in listed {
+    if meaning.suits_all(values, kind, tolerance, other) {
+      result is some(found) and found <= other
+    }
+  }
+
+  rising = listed.sorted()
+  if rising.is_empty() { return none }
+
+  var next = 0
+  loop {
+    invariant 0 <= next < rising.size and none_suit(values, kind, tolerance, rising[..next])
+    decreases rising.size - next
+
+    before = next
+    for at, value in values {
+      invariant before <= next < rising.size and none_suit(values, kind, tolerance, rising[..next])
+      invariant next > before or meaning.suits_all(values[..at], kind, tolerance, rising[before])
+
+      next += try rising[next..].find_where(each => fits(value, kind, tolerance, each))
+    }
+
+    if next == before { return rising[next] }
+  }
 }
 
 // Continued fractions answer this for one value, so the first try then succeeds. No such shortcut

@@ -83,14 +83,3 @@ pub inline fn is_within(
   limit = allowed.size.checked_mul(denominator) else return true
   gap * allowed.parts <= limit
 }
-
-pub fn all_fit(
-  values: [Ratio],
-  kind: Kind,
-  tolerance: Tolerance,
-  denominator: Denominator,
-) -> Bool {
-  claim result == meaning.suits_all(values, kind, tolerance, denominator)
-
-  values.all(value => fits(value, kind, tolerance, denominator))
-}

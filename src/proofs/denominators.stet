@@ -2,6 +2,15 @@
 
 part of denominators
 
+spec fn none_suit(
+  values: [Ratio],
+  kind: Kind,
+  tolerance: Tolerance,
+  passed: [Denominator],
+) -> Bool {
+  every each in passed { not meaning.suits_all(values, kind, tolerance, each) }
+}
+
 spec fn whole_below(value: Ratio) -> Int { value.numerator.floor_div(value.denominator) }
 
 // The interval is the allowance on each side of the value's fractional part, cut off at 0 and 1.
