@@ -50,8 +50,8 @@ spec fn is_smallest(
     }
 }
 
-// Each value moves the search up the list, until they all leave it where it is. Trying each
-// denominator from the first value on would be slow if both lists were long.
+// Each value in turn moves the search up the list, to the next denominator that suits it. Trying
+// each denominator from the first value on would be slow if both lists were long.
 fn smallest_listed(
   values: [Ratio],
   kind: Kind,
@@ -68,24 +68,32 @@ fn smallest_listed(
     }
   }
 
-  rising = listed.sorted()
-  if rising.is_empty() { return none }
+  var left = listed.sorted()
+  while not left.is_empty() {
+    invariant is_shortlist(left, values, kind, tolerance, listed)
+    decreases left.size
 
-  var next = 0
-  loop {
-    invariant 0 <= next < rising.size and none_suit(values, kind, tolerance, rising[..next])
-    decreases rising.size - next
-
-    before = next
+    var next = 0
     for at, value in values {
-      invariant before <= next < rising.size and none_suit(values, kind, tolerance, rising[..next])
-      invariant next > before or meaning.suits_all(values[..at], kind, tolerance, rising[before])
+      invariant 0 <= next < left.size
+      invariant next > 0 or meaning.suits_all(values[..at], kind, tolerance, left[0])
+      invariant every passed in 0..next {
+        not meaning.suits_all(values, kind, tolerance, left[passed])
+      }
 
-      next += try rising[next..].find_where(each => fits(value, kind, tolerance, each))
+      next += try left[next..].find_where(each => fits(value, kind, tolerance, each))
     }
 
-    if next == before { return rising[next] }
+    found = left[next]
+    if next == 0 { return found }
+
+    // A later value may have moved it to one that doesn't suit an earlier value. That value then
+    // rules out all that it can, or the two could take turns through the whole list.
+    misfit = values.first_where(value => not fits(value, kind, tolerance, found)) else return found
+    left = left[next + 1..].filter(each => fits(misfit, kind, tolerance, each))
   }
+
+  none
 }
 
 // Continued fractions answer this for one value, so the first try then succeeds. No such shortcut

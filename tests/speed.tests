@@ -148,3 +148,11 @@ test "and so it is for shares" {
   expect fractions.approximate_shares(counts, tolerance, shuffled_up_to(100_000))
     == fractions.approximate_shares(counts, tolerance, :up_to(100_000))
 }
+
+test "and when a few values take turns to rule out the list" {
+  values = List.filled(30_000, Ratio(1, 1)) + [Ratio(1, 2), Ratio(1, 3)]
+  listed = List
+    .filled_by(60_000, at => Denominator(at + 1))
+    .filter(denominator => denominator % 6 != 0 or denominator == 60_000)
+  expect fractions.approximate_together(values, :exact, :one_of(listed))[0].denominator == 60_000
+}

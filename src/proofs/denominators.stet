@@ -2,13 +2,21 @@
 
 part of denominators
 
-spec fn none_suit(
+// These are in order, and are all listed. No listed one that suits every value is missing.
+spec fn is_shortlist(
+  left: [Denominator],
   values: [Ratio],
   kind: Kind,
   tolerance: Tolerance,
-  passed: [Denominator],
+  listed: [Denominator],
 ) -> Bool {
-  every each in passed { not meaning.suits_all(values, kind, tolerance, each) }
+  (every later in 0..left.size {
+    every earlier in 0..later { left[earlier] <= left[later] }
+  })
+    and (every each in left { listed.has(each) })
+    and every each in listed {
+      if meaning.suits_all(values, kind, tolerance, each) { left.has(each) }
+    }
 }
 
 spec fn whole_below(value: Ratio) -> Int { value.numerator.floor_div(value.denominator) }
