@@ -121,8 +121,17 @@ differ. You get the first of these that there is:
    hundredths, so check `adds_up`.
 
 ## Speed and limits
-One value takes a microsecond or two at most with `:up_to`, however large the numbers are. Several
-values are quick with a tolerance of 0, or of 0.1% or more, however small they are.
+**All of these times are for a native build.** As Wasm, the slowest calls that were compared took about
+twice as long, and as JavaScript, twenty times.
+
+One value takes a microsecond or two at most with `:up_to`, however large the numbers are. A million
+take about a tenth of a second with a tolerance of 0. So do a million that are spread from 0 to 1,
+within 1/100, with `:up_to(10_000)` or with the same denominators listed in any order.
+- **Within 0.1% or more, comparing is only sure to be quick up to about a thousand values,** which
+  take under a tenth of a second. The search may go through all of the values hundreds of times, if
+  they're small and close together, and sorted. Within a relative 0.1% and with no limit on the
+  denominator, (100,000,000 + i)/10¹⁴, for each i from 0 to 999,999, takes 24 seconds. The worst that
+  was found is about a second for each 20,000 values, and a tenth of that within a relative 1%.
 - **A search for several values never gives up, however long it takes.** With a far finer tolerance,
   it may try every denominator up to your largest, at about 50 million tries a second: three values
   within a trillionth can take 15 seconds. So if both come from outside, limit one of them.
@@ -133,7 +142,7 @@ A hundred shares take under a tenth of a second with denominators up to 10,000, 
 ties. These searches for shares are slow, so limit what comes from outside:
 - **Many different counts.** The time goes with the number of counts times the number of different
   ones: 10,000 different counts take 0.4 seconds, and 100,000 take 45 seconds and 400 MB. A million
-  counts from 1 to 100 take under a second. Each denominator that only ties rule out adds about a
+  counts from 1 to 100 take about a second. Each denominator that only ties rule out adds about a
   third of that time, and `:up_to` can meet thousands of those: the counts 1 to 100, each 3,000
   times, take two minutes within a relative 5%, with denominators up to their total.
 - **A huge `:up_to`, with a huge total.** It starts where comparing the shares stops, which can be

@@ -105,6 +105,7 @@ pub fn approximate(
 // If there's none, they're all decimals with the same number of places. They're all of one kind.
 //
 // With `:up_to`, several values and a tiny tolerance, this may try each denominator in turn.
+// README.md says which searches are slow.
 pub fn approximate_together(
   values: [Ratio],
   tolerance: Tolerance,

@@ -85,6 +85,12 @@ test "so is a long table in any order, however its chances are spread" {
   check_many(chances)
 }
 
+test "so are a thousand small chances that are close together, though each pass gains little" {
+  check_many(List.filled_by(1000, at => {
+    Ratio { numerator: 100_000_000 + 1000 * at, denominator: 100_000_000_000_000 }
+  }))
+}
+
 test "so is an amount that's just short of 1, whether or not 1 is close enough" {
   trillion = 1_000_000_000_000
   values = [Ratio(trillion - 2, trillion), Ratio(1, 2)]
