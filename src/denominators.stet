@@ -50,8 +50,7 @@ spec fn is_smallest(
     }
 }
 
-// Each value in turn moves the search up the list, to the next denominator that suits it. Trying
-// each denominator from the first value on would be slow if both lists were long.
+// Trying each denominator from the first value on would be slow if both lists were long.
 fn smallest_listed(
   values: [Ratio],
   kind: Kind,
@@ -68,32 +67,53 @@ fn smallest_listed(
     }
   }
 
-  var left = listed.sorted()
+  var left = copy listed
   while not left.is_empty() {
-    invariant is_shortlist(left, values, kind, tolerance, listed)
-    decreases left.size
-
-    var next = 0
-    for at, value in values {
-      invariant 0 <= next < left.size
-      invariant next > 0 or meaning.suits_all(values[..at], kind, tolerance, left[0])
-      invariant every passed in 0..next {
-        not meaning.suits_all(values, kind, tolerance, left[passed])
-      }
-
-      next += try left[next..].find_where(each => fits(value, kind, tolerance, each))
+    invariant every each in left { listed.has(each) }
+    invariant every each in listed {
+      if meaning.suits_all(values, kind, tolerance, each) { left.has(each) }
     }
 
+    decreases left.size
+
+    left.sort()
+    next = try move_up(values, kind, tolerance, left)
     found = left[next]
     if next == 0 { return found }
 
     // A later value may have moved it to one that doesn't suit an earlier value. That value then
     // rules out all that it can, or the two could take turns through the whole list.
     misfit = values.first_where(value => not fits(value, kind, tolerance, found)) else return found
-    left = left[next + 1..].filter(each => fits(misfit, kind, tolerance, each))
+    left.retain(each => fits(misfit, kind, tolerance, each))
   }
 
   none
+}
+
+// Each value in turn moves a position up the list, to the next denominator that suits it. Returns
+// where that ends, or none if the list runs out.
+fn move_up(values: [Ratio], kind: Kind, tolerance: Tolerance, listed: [Denominator]) -> Int? {
+  proved require listed.size > 0
+  claim if result is some(stop) {
+    0 <= stop < listed.size and (stop > 0 or meaning.suits_all(values, kind, tolerance, listed[0]))
+  }
+
+  claim every at, other in listed {
+    if meaning.suits_all(values, kind, tolerance, other) { result is some(stop) and stop <= at }
+  }
+
+  var next = 0
+  for at, value in values {
+    invariant 0 <= next < listed.size
+    invariant next > 0 or meaning.suits_all(values[..at], kind, tolerance, listed[0])
+    invariant every passed in 0..next {
+      not meaning.suits_all(values, kind, tolerance, listed[passed])
+    }
+
+    next += try listed[next..].find_where(each => fits(value, kind, tolerance, each))
+  }
+
+  next
 }
 
 // Continued fractions answer this for one value, so the first try then succeeds. No such shortcut

@@ -2,23 +2,6 @@
 
 part of denominators
 
-// These are in order, and are all listed. No listed one that suits every value is missing.
-spec fn is_shortlist(
-  left: [Denominator],
-  values: [Ratio],
-  kind: Kind,
-  tolerance: Tolerance,
-  listed: [Denominator],
-) -> Bool {
-  (every later in 0..left.size {
-    every earlier in 0..later { left[earlier] <= left[later] }
-  })
-    and (every each in left { listed.has(each) })
-    and every each in listed {
-      if meaning.suits_all(values, kind, tolerance, each) { left.has(each) }
-    }
-}
-
 spec fn whole_below(value: Ratio) -> Int { value.numerator.floor_div(value.denominator) }
 
 // The interval is the allowance on each side of the value's fractional part, cut off at 0 and 1.
