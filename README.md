@@ -121,13 +121,13 @@ differ. You get the first of these that there is:
    hundredths, so check `adds_up`.
 
 ## Speed and limits
-**All of these times are for a native build.** As Wasm, the slowest calls that were compared took about
-twice as long, and as JavaScript, twenty times.
+**All of these times are for a native build.** A hundred tied shares have taken twice as long in Wasm,
+and twenty times as long in JavaScript.
 
-One value takes a microsecond or two at most with `:up_to`, however large the numbers are. A million
-take about a tenth of a second with a tolerance of 0. So do a million that are spread from 0 to 1,
-within 1/100, with `:up_to(10_000)` or with the same denominators listed in any order.
-- **Within 0.1% or more, comparing is only sure to be quick up to about a thousand values,** which
+One value takes a microsecond or two at most with `:up_to`, however large the numbers are. With a
+tolerance of 0, a million values take under a second. A million that are spread from 0 to 1 take a
+tenth of a second within 1/100, with `:up_to(10_000)` or the same denominators listed in any order.
+- **Within 0.1% or more, only count on a quick comparison for up to about a thousand values,** which
   take under a tenth of a second. The search may go through all of the values hundreds of times, if
   they're small and close together, and sorted. Within a relative 0.1% and with no limit on the
   denominator, (100,000,000 + i)/10¹⁴, for each i from 0 to 999,999, takes 24 seconds. The worst that

@@ -95,7 +95,5 @@ proof fn powers_are_listed() {
   claim every power in powers_of_ten { meaning.is_power_of_ten(power) }
   claim every power: Denominator { powers_of_ten.has(power) == meaning.is_power_of_ten(power) }
 
-  prove every places in 0..=18 { powers_of_ten[places] == meaning.ten_to(places) } by {
-    cases places
-  }
+  prove every places in 0..=18 { powers_of_ten[places] == meaning.ten_to(places) }
 }

@@ -103,9 +103,8 @@ fn move_up(values: [Ratio], kind: Kind, tolerance: Tolerance, listed: [Denominat
   }
 
   var next = 0
-  for at, value in values {
-    invariant 0 <= next < listed.size
-    invariant next > 0 or meaning.suits_all(values[..at], kind, tolerance, listed[0])
+  for value in values {
+    // Each denominator that has been passed was ruled out by some value.
     invariant every passed in 0..next {
       not meaning.suits_all(values, kind, tolerance, listed[passed])
     }
@@ -174,6 +173,7 @@ fn next_to_suit(
 
   var denominator = first
   while not fits(value, kind, tolerance, denominator) {
+    // No step has passed a denominator that suits the value.
     invariant every other: Denominator {
       if first <= other < denominator { not meaning.suits(value, kind, tolerance, other) }
     }

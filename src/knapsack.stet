@@ -86,6 +86,7 @@ pub fn choose(groups: [Group], spare: Int) -> List<Bool>? {
 
   // What's read from the table is a choice, if the table has one.
   prove if fewest is not none { is_choice(groups, spare, best) } by {
+    // This spares each caller a search.
     reading_back_is_allowed(groups, groups.size, spare, true)
   }
 

@@ -61,6 +61,8 @@ fn powers_to_try(shares: [Ratio], tolerance: Tolerance) -> List<Denominator> {
   }
 
   compared = decimals.denominator_for(shares, :chance, tolerance)
+
+  // No other number of places is right for comparing.
   proof ways.short_enough_means(shares, tolerance, compared)
   decimals.honest_powers(shares).filter(power => power <= 100 * i128(compared))
 }

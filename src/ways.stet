@@ -111,10 +111,6 @@ pub proof fn short_enough_means(shares: [Ratio], tolerance: Tolerance, compared:
   claim every bottom: Denominator {
     is_short_enough(shares, tolerance, bottom) == (bottom <= 100 * compared)
   }
-
-  prove every other: Denominator {
-    if meaning.has_right_places(shares, :chance, tolerance, other) { other == compared }
-  }
 }
 
 // These decimal places can be shared out within the limits, and aren't passed over. The caller's

@@ -161,8 +161,6 @@ proof fn multiple_divides(multiple: Int, times: Int, divisor: Int) {
 proof fn divides_in_turn(large: Int, middle: Int, small: Int) {
   require middle >= 1 and small >= 1 and large % middle == 0 and middle % small == 0
   claim large % small == 0
-
-  multiple_divides(large, large / middle * (middle / small), small)
 }
 
 spec fn divides_both(divisor: Int, a: Int, b: Int) -> Bool {
@@ -188,8 +186,7 @@ proof fn common_multiples(a: Denominator, b: Denominator, divisor: Int, other: D
   spec least = a / divisor * b
   claim least >= 1 and (other % least == 0) == (other % a == 0 and other % b == 0)
 
-  prove a / divisor >= 1
-  prove least >= 1
+  // Without these steps, the proof takes a long search, which a caller's release may not finish.
   if other % least == 0 {
     multiple_divides(least, b / divisor, a)
     multiple_divides(least, a / divisor, b)
@@ -203,13 +200,20 @@ proof fn common_multiples(a: Denominator, b: Denominator, divisor: Int, other: D
   }
 }
 
+// If the divisor is a sum of multiples of a and b, their common multiples are of a * b / divisor.
 proof fn least_divides(a: Int, b: Int, divisor: Int, x: Int, y: Int, other: Int) {
   require a >= 1 and b >= 1 and other % a == 0 and other % b == 0
   require divides_both(divisor, a, b) and divisor == a * x + b * y
   claim other % (a / divisor * b) == 0
 
   times = other / b * x + other / a * y
+
+  // Multiply that sum by `other`.
   prove other * divisor == times * a * b
+
+  // Then cancel the divisor.
   scaling_keeps_order(other, times * (a / divisor * b), divisor)
+
+  // That leaves `other` as a multiple.
   multiple_divides(other, times, a / divisor * b)
 }

@@ -10,7 +10,11 @@ proof fn stays_in_reach(value: Ratio, top: i128, bottom: Denominator, percent: i
 
   excess = meaning.excess(value, percent, 100)
   second_miss = (100 * top - percent * bottom) * value.denominator
+
+  // The whole miss is the sum of the two.
   prove excess * bottom == 100 * meaning.excess(value, top, bottom) + second_miss
+
+  // The second is at most a hundredth.
   prove meaning.size_of(second_miss) <= bottom * value.denominator
 
   // So together they miss by at most 101 hundredths.
