@@ -1,7 +1,8 @@
 # Notes
 
 ## Open questions
-None.
+- Does rule 13 have to cover a caller that adds the line `must not panic`? Stet doesn't let that line
+  rest on the package's proofs, so it refuses the release. README.md says what to write instead.
 
 ## Rules that must always hold
 These hold for amounts as they do for chances. For the shares of one whole, a denominator or a number

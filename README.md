@@ -44,6 +44,9 @@ fn main() {
 
 demo/main.stet is a longer program to start from.
 
+Stet refuses to release a program that calls this package under its own `must not panic` line. Write
+`must only panic explicitly` there, or `claim never panics` in the function that makes the call.
+
 ## What you pass
 | Argument | Choices |
 |-|-|
