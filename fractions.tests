@@ -1,11 +1,11 @@
-const one_percent: Tolerance = :absolute(Ratio { numerator: 1, denominator: 100 })
+import ./tests/helpers { one_in, texts }
 
 fn parts(shown: Approximation) -> (i128, Int, Hedge) {
   (shown.numerator, shown.denominator, shown.hedge)
 }
 
 test "the smallest listed denominator wins, wherever it is in the list" {
-  shown = approximate(Ratio(6643, 10_000), one_percent, :one_of([12, 2, 6, 3, 3]))
+  shown = approximate(Ratio(6643, 10_000), one_in(100), :one_of([12, 2, 6, 3, 3]))
   expect parts(shown) == (2, 3, :just_under) and not shown.is_decimal
 }
 
@@ -15,26 +15,24 @@ test "a fraction isn't reduced to a denominator that isn't allowed" {
 
 test "it falls back to a decimal" {
   denominators = each(Denominators.one_of([2, 4, 8]), Denominators.one_of([]))
-  shown = approximate(Ratio(6643, 10_000), one_percent, denominators)
+  shown = approximate(Ratio(6643, 10_000), one_in(100), denominators)
   expect parts(shown) == (66, 100, :just_over) and shown.is_decimal
 }
 
 test "none and all are passed over, though they're within the tolerance" {
   denominators: Denominators = :one_of([1, 2, 10])
-  expect parts(approximate(Ratio(1, 1000), one_percent, denominators)) == (1, 1000, :exact)
-  expect parts(approximate(Ratio(999, 1000), one_percent, denominators)) == (999, 1000, :exact)
-  expect parts(approximate(Ratio(1001, 1000), one_percent, denominators)) == (1, 1, :just_over)
+  expect parts(approximate(Ratio(1, 1000), one_in(100), denominators)) == (1, 1000, :exact)
+  expect parts(approximate(Ratio(999, 1000), one_in(100), denominators)) == (999, 1000, :exact)
+  expect parts(approximate(Ratio(1001, 1000), one_in(100), denominators)) == (1, 1, :just_over)
 }
 
 test "a negative value isn't a chance, so it can be shown as -1 or 0" {
   denominators = each(Denominators.up_to(10), Denominators.up_to(100), Denominators.one_of([2, 1]))
-  expect "{approximate(Ratio(-999, 1000), one_percent, denominators)}" == "just above -1"
-  expect "{approximate(Ratio(-1, 1000), one_percent, denominators)}" == "less than 0"
-  expect together([Ratio(-999, 1000), Ratio(1, 2)], one_percent, denominators)
+  expect "{approximate(Ratio(-999, 1000), one_in(100), denominators)}" == "just above -1"
+  expect "{approximate(Ratio(-1, 1000), one_in(100), denominators)}" == "less than 0"
+  expect texts(approximate_together([Ratio(-999, 1000), Ratio(1, 2)], one_in(100), denominators))
     == ["just above -1", "1/2"]
 }
-
-const a_half: Tolerance = :absolute(Ratio { numerator: 1, denominator: 2 })
 
 test "a tie goes away from zero, unless that would read as all" {
   sign = each(1, -1)
@@ -47,20 +45,20 @@ test "a tie goes away from zero, unless that would read as all" {
     (Ratio(sign * 9, 8), 4, 5),
   )
 
-  expect approximate(value, a_half, :one_of([denominator])).numerator == sign * numerator
+  expect approximate(value, one_in(2), :one_of([denominator])).numerator == sign * numerator
 }
 
 test "a decimal's tie goes away from zero too" {
-  expect together([Ratio(25, 100), Ratio(-1, 4), Ratio(35, 100)], a_half, :one_of([]))
+  values = [Ratio(25, 100), Ratio(-1, 4), Ratio(35, 100)]
+  expect texts(approximate_together(values, one_in(2), :one_of([])))
     == ["nearly 0.3", "just above -0.3", "nearly 0.4"]
 }
 
 test "a largest denominator allows all that are no larger" {
   pi = Ratio(3_141_592_653_589_793, 1_000_000_000_000_000)
-  millionth: Tolerance = :absolute(Ratio(1, 1_000_000))
-  expect parts(approximate(pi, one_percent, :up_to(7))) == (22, 7, :just_under)
-  expect parts(approximate(pi, one_percent, :up_to(6))) == (314, 100, :just_over)
-  expect parts(approximate(pi, millionth, :up_to(1000))) == (355, 113, :just_under)
+  expect parts(approximate(pi, one_in(100), :up_to(7))) == (22, 7, :just_under)
+  expect parts(approximate(pi, one_in(100), :up_to(6))) == (314, 100, :just_over)
+  expect parts(approximate(pi, one_in(1_000_000), :up_to(1000))) == (355, 113, :just_under)
 }
 
 test "the smallest denominator needn't be a convergent's" {
@@ -75,28 +73,28 @@ test "the largest denominator of all takes no time to reach" {
   expect approximate(Ratio(Int.min_value(), most), :exact, :up_to(most)).denominator == most
 }
 
-fn together(values: [Ratio], tolerance: Tolerance, denominators: Denominators) -> List<Text> {
-  approximate_together(values, tolerance, denominators).map(shown => "{shown}")
-}
-
 test "several values share the smallest denominator that suits them all" {
   values = [Ratio(501, 1000), Ratio(1, 4), Ratio(66, 100), Ratio(7, 4)]
   denominators = each(Denominators.up_to(12), Denominators.one_of([24, 4, 12, 3]))
-  expect together(values, one_percent, denominators)
+  expect texts(approximate_together(values, one_in(100), denominators))
     == ["just over 6/12", "3/12", "nearly 8/12", "1 9/12"]
 }
 
 test "if one value needs a decimal, they all get one, with the same places" {
-  expect together([Ratio(1, 2), Ratio(1, 1000), Ratio(2, 1)], one_percent, :up_to(10))
-    == ["0.500", "0.001", "2.000"]
+  values = [Ratio(1, 2), Ratio(1, 1000), Ratio(2, 1)]
+  expect texts(approximate_together(values, one_in(100), :up_to(10))) == ["0.500", "0.001", "2.000"]
 }
 
-expect together([], one_percent, each(Denominators.up_to(10), Denominators.one_of([]))).is_empty()
+test "comparing no values gives no results" {
+  denominators = each(Denominators.up_to(10), Denominators.one_of([]))
+  expect approximate_together([], one_in(100), denominators).is_empty()
+}
 
 test "exact values get their least common denominator at once, however large" {
   tolerance = each(Tolerance.exact, Tolerance.relative(Ratio(0, 5)))
-  expect together([Ratio(2, 8), Ratio(-1, 6)], tolerance, :up_to(12)) == ["3/12", "-2/12"]
-  expect together([Ratio(2, 8), Ratio(-1, 6)], tolerance, :up_to(11))
+  expect texts(approximate_together([Ratio(2, 8), Ratio(-1, 6)], tolerance, :up_to(12)))
+    == ["3/12", "-2/12"]
+  expect texts(approximate_together([Ratio(2, 8), Ratio(-1, 6)], tolerance, :up_to(11)))
     == ["0.2500", "just above -0.1667"]
 
   primes = [Ratio(1, 1_000_000_007), Ratio(1, 998_244_353)]
@@ -108,14 +106,14 @@ test "exact values get their least common denominator at once, however large" {
 
 test "two lotteries' odds get their denominator at once" {
   odds = [Ratio(1, 292_201_338), Ratio(1, 302_575_350)]
-  expect together(odds, :relative(Ratio(1, 100)), :up_to(1_000_000_000_000))
+  expect texts(approximate_together(odds, :relative(Ratio(1, 100)), :up_to(1_000_000_000_000)))
     == ["nearly 19/5496856854", "just over 18/5496856854"]
 }
 
 test "a large value that can't be exact keeps its fraction" {
   expect "{approximate(Ratio(3001, 3), :exact, :one_of([2, 4]))}" == "just over 1000.333"
   expect "{approximate(Ratio(-3001, 3), :exact, :one_of([2, 4]))}" == "just below -1000.333"
-  expect together([Ratio(3001, 3), Ratio(2001, 2)], :exact, :one_of([2, 4]))
+  expect texts(approximate_together([Ratio(3001, 3), Ratio(2001, 2)], :exact, :one_of([2, 4])))
     == ["just over 1000.333", "1000.500"]
 }
 
@@ -125,11 +123,9 @@ test "a small one keeps three digits, and a decimal that can be exact is" {
   expect "{approximate(Ratio(16_001, 16), :exact, :one_of([2, 4]))}" == "1000.0625"
 }
 
-const a_fiftieth: Tolerance = :absolute(Ratio { numerator: 1, denominator: 50 })
-
 test "a negative half is counted in words, and a positive one isn't" {
-  expect approximate(Ratio(1, 2), a_fiftieth, :up_to(2)).write(:words) == "half"
-  expect approximate(Ratio(49, 100), a_fiftieth, :up_to(2)).write(:words) == "nearly half"
+  expect approximate(Ratio(1, 2), one_in(50), :up_to(2)).write(:words) == "half"
+  expect approximate(Ratio(49, 100), one_in(50), :up_to(2)).write(:words) == "nearly half"
 
   (value, text) = each(
     (Ratio(-1, 2), "minus one half"),
@@ -137,37 +133,36 @@ test "a negative half is counted in words, and a positive one isn't" {
     (Ratio(-3, 2), "minus one and a half"),
   )
 
-  expect approximate(value, a_fiftieth, :up_to(2)).write(each(Style.words, Style.chance)) == text
+  expect approximate(value, one_in(50), :up_to(2)).write(each(Style.words, Style.chance)) == text
 }
 
 test "an amount may be shown as 1, and a chance still isn't" {
-  cup = approximate(Ratio(239, 240), a_fiftieth, :up_to(100), :amount)
+  cup = approximate(Ratio(239, 240), one_in(50), :up_to(100), :amount)
   expect cup.denominator == 1 and "{cup}" == "nearly 1" and cup.write(:words) == "nearly one"
-  expect "{approximate(Ratio(239, 240), a_fiftieth, :up_to(100))}" == "more than 41/42"
-}
-
-fn amounts(values: [Ratio], denominators: Denominators) -> List<Text> {
-  approximate_together(values, a_fiftieth, denominators, :amount).map(shown => "{shown}")
+  expect "{approximate(Ratio(239, 240), one_in(50), :up_to(100))}" == "more than 41/42"
 }
 
 test "nearly a cup doesn't turn the amounts beside it into decimals, or give them more places" {
-  expect amounts([Ratio(239, 240), Ratio(1, 2), Ratio(3, 4)], :one_of([2, 3, 4, 8]))
+  cups = [Ratio(239, 240), Ratio(1, 2), Ratio(3, 4)]
+  expect texts(approximate_together(cups, one_in(50), :one_of([2, 3, 4, 8]), :amount))
     == ["nearly 1", "2/4", "3/4"]
-  expect amounts([Ratio(239, 240), Ratio(1, 3)], :one_of([2, 4]))
+
+  with_a_third = [Ratio(239, 240), Ratio(1, 3)]
+  expect texts(approximate_together(with_a_third, one_in(50), :one_of([2, 4]), :amount))
     == ["nearly 1.00", "just over 0.33"]
 }
 
 test "a pinch isn't nothing, however small it is or loose the tolerance" {
   pinch = Ratio(1, 240)
-  expect "{approximate(pinch, a_fiftieth, :one_of([2, 3, 4, 8]), :amount)}" == "just over 0.004"
-  expect "{approximate(pinch, :absolute(Ratio(1, 1)), :up_to(8), :amount)}" == "less than 1"
-  expect amounts([Ratio(1, Int.max_value())], :up_to(8)) == ["less than 0.000000000000000001"]
+  expect "{approximate(pinch, one_in(50), :one_of([2, 3, 4, 8]), :amount)}" == "just over 0.004"
+  expect "{approximate(pinch, one_in(1), :up_to(8), :amount)}" == "less than 1"
+  expect texts(approximate_together([Ratio(1, Int.max_value())], one_in(50), :up_to(8), :amount))
+    == ["less than 0.000000000000000001"]
 }
 
 test "the distance to 1 plays no part in whether an amount's miss is near" {
-  a_twentieth: Tolerance = :absolute(Ratio(1, 20))
-  expect "{approximate(Ratio(91, 100), a_twentieth, :one_of([8]), :amount)}" == "just over 7/8"
-  expect "{approximate(Ratio(91, 100), a_twentieth, :one_of([8]))}" == "more than 7/8"
+  expect "{approximate(Ratio(91, 100), one_in(20), :one_of([8]), :amount)}" == "just over 7/8"
+  expect "{approximate(Ratio(91, 100), one_in(20), :one_of([8]))}" == "more than 7/8"
 }
 
 test "in the chance style, an amount is written in words" {
@@ -179,7 +174,7 @@ test "in the chance style, an amount is written in words" {
     (Ratio(-1, 2), "minus one half"),
   )
 
-  expect approximate(value, a_fiftieth, :up_to(100), :amount).write(:chance) == text
-  expect approximate(Ratio(91, 100), :absolute(Ratio(1, 20)), :one_of([8]), :amount).write(:chance)
+  expect approximate(value, one_in(50), :up_to(100), :amount).write(:chance) == text
+  expect approximate(Ratio(91, 100), one_in(20), :one_of([8]), :amount).write(:chance)
     == "just over seven eighths"
 }

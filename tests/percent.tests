@@ -1,10 +1,7 @@
 // Percentages, as a caller sees them.
 
-import fractions {
-  Denominators, Hedging, Kind, Ratio, Shares, Tolerance, approximate, approximate_shares,
-}
-
-const a_hundredth: Tolerance = :absolute(Ratio { numerator: 1, denominator: 100 })
+import fractions { Denominators, Hedging, Kind, Ratio, approximate, approximate_shares }
+import ./helpers { one_in, texts }
 
 fn exactly(value: Ratio, denominators: Denominators, kind: Kind = :chance) -> Text {
   approximate(value, :exact, denominators, kind).write(:percent)
@@ -18,7 +15,7 @@ test "hundredths are written as they were chosen" {
     (Ratio(1, 1), "100%", "100%"),
   )
 
-  shown = approximate(value, a_hundredth, :one_of([100]))
+  shown = approximate(value, one_in(100), :one_of([100]))
   expect shown.write(:percent) == directed and shown.write(:percent, :about) == about
 }
 
@@ -31,12 +28,12 @@ test "another fraction is rounded to a whole percentage, and a tie goes away fro
 
 test "the hedge compares the true value with the percentage" {
   (value, text) = each((Ratio(668, 1000), "nearly 67%"), (Ratio(67, 100), "67%"))
-  shown = approximate(value, a_hundredth, :up_to(10))
+  shown = approximate(value, one_in(100), :up_to(10))
   expect shown.write(:mixed) == "just over 2/3" and shown.write(:percent) == text
 }
 
 test "it's the chosen number that's rounded, and not the value" {
-  shown = approximate(Ratio(3, 10), :absolute(Ratio(1, 4)), :up_to(10))
+  shown = approximate(Ratio(3, 10), one_in(4), :up_to(10))
   expect shown.write(:percent) == "less than 50%"
 }
 
@@ -48,23 +45,20 @@ test "rounding to a percentage can be a far miss" {
 }
 
 test "shares add up by the numbers that were chosen" {
-  poll = approximate_shares([612, 355, 237], a_hundredth, :one_of([100]))
-  expect poll.parts.map(part => part.write(:percent))
-    == ["nearly 51%", "just over 29%", "nearly 20%"]
+  poll = approximate_shares([612, 355, 237], one_in(100), :one_of([100]))
+  expect texts(poll.parts, :percent) == ["nearly 51%", "just over 29%", "nearly 20%"]
 
-  thirds = approximate_shares([1, 1, 1], each(a_hundredth, :exact), :up_to(10))
-  expect thirds.parts.map(part => part.write(:percent)) == List.filled(3, "just over 33%")
+  thirds = approximate_shares([1, 1, 1], each(one_in(100), :exact), :up_to(10))
+  expect texts(thirds.parts, :percent) == List.filled(3, "just over 33%")
   expect poll.adds_up and thirds.adds_up
 }
-
-fn percentages(shares: Shares) -> List<Text> { shares.parts.map(part => part.write(:percent)) }
 
 test "shares that add up are told when their percentages don't" {
   fortieths = approximate_shares(List.filled(40, 1), :exact, :up_to(100))
   thirds = approximate_shares([1, 1, 1], :exact, :up_to(100))
   eighths = approximate_shares([1, 3, 4], :exact, :up_to(100))
-  expect percentages(fortieths) == List.filled(40, "nearly 3%")
-  expect percentages(eighths) == ["nearly 13%", "nearly 38%", "50%"]
+  expect texts(fortieths.parts, :percent) == List.filled(40, "nearly 3%")
+  expect texts(eighths.parts, :percent) == ["nearly 13%", "nearly 38%", "50%"]
   for shares in [fortieths, thirds, eighths] {
     expect shares.adds_up and not shares.percentages_add_up
   }
@@ -72,13 +66,13 @@ test "shares that add up are told when their percentages don't" {
 
 test "percentages add up if their roundings cancel" {
   shares = approximate_shares([1, 2], :exact, :up_to(100))
-  expect percentages(shares) == ["just over 33%", "nearly 67%"]
+  expect texts(shares.parts, :percent) == ["just over 33%", "nearly 67%"]
   expect shares.adds_up and shares.percentages_add_up
 }
 
 test "hedges play no part in the sum of the percentages" {
   two = approximate_shares([999, 1], :exact, :one_of([1000]))
-  expect percentages(two) == ["more than 99%", "less than 1%"]
+  expect texts(two.parts, :percent) == ["more than 99%", "less than 1%"]
   expect two.adds_up and two.percentages_add_up
 
   three = approximate_shares([998, 1, 1], :exact, :one_of([1000]))
@@ -86,10 +80,9 @@ test "hedges play no part in the sum of the percentages" {
 }
 
 test "percentages can add up though their shares don't" {
-  shares = approximate_shares([3, 7, 7, 7], :absolute(Ratio(1, 1000)), :one_of([1000]))
-  expect shares.parts.map(part => "{part}")
-    == ["125/1000"] + List<Text>.filled(3, "nearly 292/1000")
-  expect percentages(shares) == ["nearly 13%"] + List<Text>.filled(3, "just over 29%")
+  shares = approximate_shares([3, 7, 7, 7], one_in(1000), :one_of([1000]))
+  expect texts(shares.parts) == ["125/1000"] + List<Text>.filled(3, "nearly 292/1000")
+  expect texts(shares.parts, :percent) == ["nearly 13%"] + List<Text>.filled(3, "just over 29%")
   expect not shares.adds_up and shares.percentages_add_up
 }
 
@@ -108,7 +101,7 @@ test "a decimal's point moves two places, and it keeps those that are left" {
 
 test "decimals that are compared keep the same places" {
   both = fractions.approximate_together([Ratio(1, 8), Ratio(1, 2)], :exact, :one_of([3]))
-  expect both.map(shown => shown.write(:percent)) == ["12.5%", "50.0%"]
+  expect texts(both, :percent) == ["12.5%", "50.0%"]
 }
 
 test "the largest and smallest numbers are written in full" {
@@ -117,7 +110,7 @@ test "the largest and smallest numbers are written in full" {
   expect exactly(Ratio(Int.min_value(), 1), :one_of([most])) == "-922337203685477580800%"
 
   both = fractions.approximate_together([Ratio(most, 1), Ratio(1, most)], :exact, :one_of([]))
-  expect both.map(shown => shown.write(:percent))
+  expect texts(both, :percent)
     == ["922337203685477580700.0000000000000000%", "less than 0.0000000000000001%"]
 }
 
@@ -145,6 +138,6 @@ test "zero has no minus sign, nor a negative number's hedge" {
   expect exactly(Ratio(-1, 1000), :up_to(1000)) == "less than 0%"
 
   both =
-    fractions.approximate_together([Ratio(-1, 10_000), Ratio(1, 1000)], a_hundredth, :one_of([]))
-  expect both.map(shown => shown.write(:percent)) == ["less than 0.0%", "0.1%"]
+    fractions.approximate_together([Ratio(-1, 10_000), Ratio(1, 1000)], one_in(100), :one_of([]))
+  expect texts(both, :percent) == ["less than 0.0%", "0.1%"]
 }

@@ -2,6 +2,7 @@
 
 import fractions { Denominator, Denominators, Kind, Ratio, Tolerance }
 import random
+import ./helpers { one_in }
 
 type Thousandths = Int where 1 <= it <= 1000
 type Whole = Int where -3 <= it <= 3
@@ -143,14 +144,14 @@ test "a long list of denominators is quick too, wherever the values that rule th
   wholes = List.filled_by(30_000, at => Ratio { numerator: at, denominator: 1 })
   values = each(drawn + wholes, wholes + drawn)
 
-  tolerance = each(Tolerance.exact, :absolute(Ratio(1, 50_000)), :relative(Ratio(1, 1000)))
+  tolerance = each(Tolerance.exact, one_in(50_000), :relative(Ratio(1, 1000)))
   expect fractions.approximate_together(values, tolerance, shuffled_up_to(100_000))
     == fractions.approximate_together(values, tolerance, :up_to(100_000))
 }
 
 test "and so it is for shares" {
   counts = List.filled_by(each(3, 30_000), at => 1 + at % 7) + [each(1, 1_000_000_000)]
-  tolerance = each(Tolerance.exact, :absolute(Ratio(1, 100)))
+  tolerance = each(Tolerance.exact, one_in(100))
   expect fractions.approximate_shares(counts, tolerance, shuffled_up_to(100_000))
     == fractions.approximate_shares(counts, tolerance, :up_to(100_000))
 }
