@@ -13,7 +13,7 @@ test "a fraction isn't reduced to a denominator that isn't allowed" {
   expect parts(approximate(Ratio(1, 2), :exact, :one_of([10]))) == (5, 10, :exact)
 }
 
-test "it falls back to a decimal" {
+test "a value that no allowed denominator suits falls back to a decimal" {
   denominators = each(Denominators.one_of([2, 4, 8]), Denominators.one_of([]))
   shown = approximate(Ratio(6643, 10_000), one_in(100), denominators)
   expect parts(shown) == (66, 100, :just_over) and shown.is_decimal
@@ -48,7 +48,7 @@ test "a tie goes away from zero, unless that would read as all" {
   expect approximate(value, one_in(2), :one_of([denominator])).numerator == sign * numerator
 }
 
-test "a decimal's tie goes away from zero too" {
+test "a decimal's tie goes away from zero" {
   values = [Ratio(25, 100), Ratio(-1, 4), Ratio(35, 100)]
   expect texts(approximate_together(values, one_in(2), :one_of([])))
     == ["nearly 0.3", "just above -0.3", "nearly 0.4"]
@@ -117,7 +117,7 @@ test "a large value that can't be exact keeps its fraction" {
     == ["just over 1000.333", "1000.500"]
 }
 
-test "a small one keeps three digits, and a decimal that can be exact is" {
+test "a small value that can't be exact keeps three digits, and a decimal that can be exact is" {
   expect "{approximate(Ratio(1, 3), :exact, :one_of([2, 4]))}" == "just over 0.333"
   expect "{approximate(Ratio(1, 3000), :exact, :one_of([2, 4]))}" == "just over 0.000333"
   expect "{approximate(Ratio(16_001, 16), :exact, :one_of([2, 4]))}" == "1000.0625"

@@ -7,7 +7,7 @@ fn exactly(numerator: Int, denominator: Denominator, style: Style) -> Text {
   over(Ratio { numerator, denominator }, :chance, denominator, false).write(style)
 }
 
-test "mixed numbers" {
+test "the mixed style writes a sign, a whole part and a fraction in digits" {
   expect exactly(3, 4, :mixed) == "3/4"
   expect exactly(11, 4, :mixed) == "2 3/4"
   expect exactly(-11, 4, :mixed) == "-2 3/4"
@@ -17,7 +17,7 @@ test "mixed numbers" {
   expect exactly(Int.min_value(), 1, :mixed) == "-9223372036854775808"
 }
 
-test "fraction characters" {
+test "the characters style uses a fraction's own character, or raised and lowered digits" {
   expect exactly(11, 4, :characters) == "2¾"
   expect exactly(-1, 2, :characters) == "-½"
   expect exactly(2, 4, :characters) == "²\u{2044}₄"
@@ -26,7 +26,7 @@ test "fraction characters" {
   expect exactly(8, 4, :characters) == "2"
 }
 
-test "words" {
+test "the words style spells a number out in English" {
   expect exactly(1, 2, :words) == "half"
   expect exactly(1, 3, :words) == "one third"
   expect exactly(2, 4, :words) == "two quarters"
@@ -49,7 +49,7 @@ test "a number that's too long for words is left in digits" {
   expect exactly(24_999, 25_000, :chance) == "24,999 in 25,000"
 }
 
-test "chances" {
+test "the chance style writes none, all, or so many in so many" {
   expect exactly(1, 7, :chance) == "one in seven"
   expect exactly(19, 20, :chance) == "nineteen in twenty"
   expect exactly(0, 7, :chance) == "none"
@@ -69,7 +69,7 @@ test "a decimal keeps all of its places, in every style but percent" {
   expect over(Ratio(3, 1), :chance, 1, true).write(style) == "3"
 }
 
-test "as a percentage, it keeps all but two" {
+test "as a percentage, a decimal keeps all but two of its places" {
   expect over(Ratio(-1, 20), :chance, 1000, true).write(:percent) == "-5.0%"
   expect over(Ratio(1999, 1000), :chance, 10, true).write(:percent) == "nearly 200%"
   expect over(Ratio(3, 1), :chance, 1, true).write(:percent) == "300%"

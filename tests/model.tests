@@ -136,7 +136,7 @@ fn check_together(
   }
 }
 
-test "so do several, up to a largest denominator" (
+test "several values get what a slow search finds, up to a largest denominator" (
   values: List<Value>,
   limit: Limit,
   largest: Bottom,
@@ -150,7 +150,11 @@ test "so do several, up to a largest denominator" (
   )
 }
 
-test "so do several, from a list" (values: List<Value>, limit: Limit, listed: List<Bottom>) {
+test "several values get what a slow search finds in a list of denominators" (
+  values: List<Value>,
+  limit: Limit,
+  listed: List<Bottom>,
+) {
   denominators: Denominators = :one_of(listed.map(bottom => Denominator(bottom)))
   check_together(values, each(Kind.all), limit, denominators, listed.map(bottom => Int(bottom)))
 }
@@ -164,7 +168,7 @@ fn check_pairs(values: [Value], kind: Kind, limit: Limit, largest: Denominator) 
 }
 
 // Generated lists are seldom short enough, or their tolerance tight enough, to reach every case.
-test "so does every small pair, as fractions and as decimals" {
+test "every small pair gets what a slow search finds, as fractions and as decimals" {
   limit = Limit { thousandths: each(0, 1, 50, 300), is_relative: each(false, true) }
   largest = each(1, 12)
   var values = List<Value>()
@@ -175,7 +179,7 @@ test "so does every small pair, as fractions and as decimals" {
   check_pairs(values, each(Kind.all), limit, largest)
 }
 
-test "so does every pair next to whole numbers, where the search takes long steps" {
+test "pairs next to whole numbers get what a slow search finds, despite the long steps" {
   limit = Limit { thousandths: each(1, 10, 50), is_relative: each(false, true) }
   largest = each(100, 400)
   var values = List<Value>()

@@ -19,7 +19,7 @@ test "hundredths are written as they were chosen" {
   expect shown.write(:percent) == directed and shown.write(:percent, :about) == about
 }
 
-test "another fraction is rounded to a whole percentage, and a tie goes away from zero" {
+test "a fraction is rounded to a whole percentage, and a tie goes away from zero" {
   expect exactly(Ratio(2, 3), :up_to(10)) == "nearly 67%"
   expect exactly(Ratio(1, 8), :up_to(10)) == "nearly 13%"
   expect exactly(Ratio(-1, 8), :up_to(10)) == "just above -13%"

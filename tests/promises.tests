@@ -9,7 +9,7 @@ fn in_every_style(value: Ratio) -> List<Text> {
   Style.all.map(style => shown.write(style))
 }
 
-test "the table of styles" {
+test "each style writes what README.md's table shows" {
   expect in_every_style(Ratio(2, 3)) == ["2/3", "⅔", "two thirds", "two in three", "nearly 67%"]
   expect in_every_style(Ratio(11, 4))
     == ["2 3/4", "2¾", "two and three quarters", "two and three quarters", "275%"]

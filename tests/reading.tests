@@ -230,7 +230,7 @@ test "any text says the number that was chosen, the side that the value is on, a
   check(fractions.approximate(value, tolerance, denominators, kind))
 }
 
-test "so does the text of each number that has words, and of the first that don't" {
+test "each number that has words reads back truly, as do the first that don't" {
   kind = each(Kind.all)
   for denominator in 1..=101 {
     for whole in [0, 1, -1, -denominator] {
@@ -242,7 +242,7 @@ test "so does the text of each number that has words, and of the first that don'
   }
 }
 
-test "so does the text of each miss, on both sides of the line between near and far" {
+test "each miss reads back truly, on both sides of the line between near and far" {
   denominators = each(Denominators.one_of([]), :one_of([1, 2]), :one_of([4]), :one_of([10]))
   kind = each(Kind.all)
   for two_hundredths in -500..=500 {
@@ -251,7 +251,7 @@ test "so does the text of each miss, on both sides of the line between near and 
   }
 }
 
-test "so does the text of the most extreme values" {
+test "the most extreme values read back truly" {
   kind = each(Kind.all)
   most = Int.max_value()
   value = Ratio(each(Int.min_value(), -1, 1, most - 1, most), each(1, 3, most - 1, most))
@@ -281,7 +281,7 @@ fn check_shares(counts: [Int], tolerance: Tolerance, denominators: Denominators)
     == (percentages.sum(each => each.top * (finest / each.bottom)) == finest)
 }
 
-test "so do the texts of shares, which add up just when they're said to" {
+test "tied shares read back truly, and add up just when they're said to" {
   denominators = each(Denominators.one_of([]), :one_of([4]), :one_of([10]), :up_to(10))
   for first in 0..=20 {
     for tied in 1..=20 {
@@ -290,7 +290,7 @@ test "so do the texts of shares, which add up just when they're said to" {
   }
 }
 
-test "so do those of drawn surveys, as fractions and as decimals" {
+test "the shares of drawn surveys read back truly, as fractions and as decimals" {
   denominators = each(Denominators.up_to(20), :one_of([100]), :one_of([1000]), :one_of([]))
   tolerance = each(Tolerance.absolute(Ratio(1, 50)), :absolute(Ratio(1, 5000)), :exact)
   var rng = random.new(1)
@@ -301,7 +301,7 @@ test "so do those of drawn surveys, as fractions and as decimals" {
   }
 }
 
-test "so do those of the most extreme counts" {
+test "the shares of the most extreme counts read back truly" {
   most = Int.max_value()
   lists: List<List<Int>> = [
     [most],

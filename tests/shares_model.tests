@@ -117,7 +117,7 @@ test "every three small counts are shared out as a slow search does it" {
   }
 }
 
-test "so are longer lists, with ties among their counts and among their misses" {
+test "longer lists, with tied counts and tied misses, are shared out as a slow search does it" {
   limit = Limit { thousandths: each(0, 5, 50, 300, 9000), is_relative: each(false, true) }
   var rng = random.new(u64(limit.thousandths))
   for _ in 0..300 {

@@ -1,4 +1,5 @@
-// Searches whose answers are far too large to count up to. A slow one fails by running out of time.
+// Searches whose answers are far too large to count up to, or that have long lists of values,
+// counts or denominators. A slow one fails by running out of time.
 
 import fractions { Denominator, Denominators, Kind, Ratio, Tolerance }
 import random
@@ -8,7 +9,7 @@ type Thousandths = Int where 1 <= it <= 1000
 type Whole = Int where -3 <= it <= 3
 type Offset = Int where -100 <= it <= 100
 
-test "any values are quick within 0.1% or more" (
+test "a short list of values is quick to compare within 0.1% or more" (
   values: List<Ratio>,
   thousandths: Thousandths,
   largest: Denominator,
@@ -33,7 +34,7 @@ fn check(values: [Ratio], tolerance: Tolerance) {
   }
 }
 
-test "so are small ones of either sign, however small" (
+test "small values of either sign are quick to compare, however small" (
   offsets: List<Offset>,
   thousandths: Thousandths,
 ) {
@@ -42,7 +43,7 @@ test "so are small ones of either sign, however small" (
   }
 }
 
-test "so are those next to whole numbers, within a share of their distance from them" (
+test "values next to whole numbers are quick to compare, within a share of their distance" (
   parts: List<(Whole, Offset)>,
   thousandths: Thousandths,
 ) {
@@ -69,13 +70,13 @@ fn check_many(chances: [Ratio]) {
   expect all.size == chances.size and not all[0].is_decimal
 }
 
-test "so is a long table of chances, with the likeliest first" {
+test "a long table of chances is quick to compare, with the likeliest first" {
   check_many(many_chances(1, 49).sorted_by(chance => chance.denominator))
 }
 
 type Order = drawn | likeliest_first | likeliest_last
 
-test "so is a long table in any order, however its chances are spread" {
+test "a long table of chances is quick to compare in any order, however they're spread" {
   var chances = many_chances(each(2, 3), each(1, 12, 49))
   match each(Order.all) {
     :drawn => {}
@@ -86,13 +87,13 @@ test "so is a long table in any order, however its chances are spread" {
   check_many(chances)
 }
 
-test "so are a thousand small chances that are close together, though each pass gains little" {
+test "a thousand close, small chances are quick to compare, though each pass gains little" {
   check_many(List.filled_by(1000, at => {
     Ratio { numerator: 100_000_000 + 1000 * at, denominator: 100_000_000_000_000 }
   }))
 }
 
-test "so is an amount that's just short of 1, whether or not 1 is close enough" {
+test "an amount just short of 1 is quick to compare, whether or not 1 is close enough" {
   trillion = 1_000_000_000_000
   values = [Ratio(trillion - 2, trillion), Ratio(1, 2)]
   (leeway, denominator) = each((2, 2), (1, 333_333_333_334))
@@ -103,7 +104,7 @@ test "so is an amount that's just short of 1, whether or not 1 is close enough" 
 
 const anything: Tolerance = :absolute(Ratio { numerator: 1, denominator: 1 })
 
-test "so are a hundred shares whose ties rule out thousands of denominators" {
+test "a hundred shares are quick, though their ties rule out thousands of denominators" {
   times = each(2, 4, 10, 100)
   counts = List.filled_by(100, at => 1000 + (at / times).pow(2))
   listed = List
@@ -113,19 +114,19 @@ test "so are a hundred shares whose ties rule out thousands of denominators" {
   expect shares.adds_up and shares.parts[0].denominator == 10_000 and not shares.parts[0].is_decimal
 }
 
-test "so are a hundred whose small ones need more parts than any denominator can spare" {
+test "a hundred shares are quick, though no denominator can spare parts for the small ones" {
   counts = List.filled_by(99, at => at + 1) + [1_000_000_000]
   shares = fractions.approximate_shares(counts, anything, :up_to(10_000))
   expect shares.adds_up and shares.parts[0].is_decimal
 }
 
-test "so are exact shares, however large their total" {
+test "exact shares are quick, however large their total" {
   most = Int.max_value()
   shares = fractions.approximate_shares([1, most - 3, 2], :exact, :up_to(most))
   expect shares.adds_up and shares.parts[0].denominator == most
 }
 
-test "so is a long list of shares that has few different counts" {
+test "a long list of shares is quick if it has few different counts" {
   counts = List.filled_by(20_000, at => 1 + at % 7)
   expect fractions.approximate_shares(counts, anything, :up_to(100_000)).adds_up
 }
@@ -138,7 +139,7 @@ fn shuffled_up_to(largest: Size) -> Denominators {
 }
 
 // Any denominator suits a whole number, so a search mustn't go through those again for each one.
-test "a long list of denominators is quick too, wherever the values that rule them out are" {
+test "a long list of denominators is quick, wherever the values that rule them out are" {
   var rng = random.new(2), drawn = List<Ratio>()
   for _ in 0..each(3, 30_000) { drawn.push(Ratio(rng.below(120_000) - 30_000, 30_000)) }
   wholes = List.filled_by(30_000, at => Ratio { numerator: at, denominator: 1 })
@@ -149,14 +150,14 @@ test "a long list of denominators is quick too, wherever the values that rule th
     == fractions.approximate_together(values, tolerance, :up_to(100_000))
 }
 
-test "and so it is for shares" {
+test "shares are quick with a long list of denominators, and get what :up_to gives" {
   counts = List.filled_by(each(3, 30_000), at => 1 + at % 7) + [each(1, 1_000_000_000)]
   tolerance = each(Tolerance.exact, one_in(100))
   expect fractions.approximate_shares(counts, tolerance, shuffled_up_to(100_000))
     == fractions.approximate_shares(counts, tolerance, :up_to(100_000))
 }
 
-test "and when a few values take turns to rule out the list" {
+test "a long list of denominators is quick when a few values take turns to rule it out" {
   values = List.filled(30_000, Ratio(1, 1)) + [Ratio(1, 2), Ratio(1, 3)]
   listed = List
     .filled_by(60_000, at => Denominator(at + 1))
