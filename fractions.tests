@@ -178,3 +178,20 @@ test "in the chance style, an amount is written in words" {
   expect approximate(Ratio(91, 100), one_in(20), :one_of([8]), :amount).write(:chance)
     == "just over seven eighths"
 }
+
+test "a result splits into the sign, whole part and fraction of the number that's shown" {
+  expect approximate(Ratio(-3001, 3), :exact, :one_of([2, 4])).split()
+    == Mixed { is_negative: true, whole: 1000, numerator: 333, denominator: 1000 }
+  expect approximate(Ratio(-1, 1000), one_in(100), :up_to(10)).split()
+    == Mixed { is_negative: false, whole: 0, numerator: 0, denominator: 1 }
+  expect approximate(Ratio(1999, 1000), one_in(100), :one_of([4])).split()
+    == Mixed { is_negative: false, whole: 2, numerator: 0, denominator: 4 }
+}
+
+test "amounts that are compared keep their denominator in words, but not as percentages" {
+  values = [Ratio(239, 240), Ratio(-3, 8), Ratio(661, 240)]
+  amounts = approximate_together(values, one_in(50), :one_of([2, 3, 4, 8]), :amount)
+  expect texts(amounts, :words)
+    == ["nearly one", "minus three eighths", "just over two and six eighths"]
+  expect texts(amounts, :percent) == ["nearly 100%", "just above -38%", "just over 275%"]
+}

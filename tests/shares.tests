@@ -1,6 +1,8 @@
 // Shares of one whole, as a caller sees them.
 
-import fractions { Denominators, Ratio, Tolerance, approximate_shares, approximate_together }
+import fractions {
+  CountsError, Denominators, Ratio, Tolerance, approximate_shares, approximate_together,
+}
 import ./helpers { one_in, texts }
 
 const hundredths: Denominators = :one_of([100])
@@ -119,5 +121,58 @@ test "counts that make no whole are a failure that says why" {
   expect approximate_shares([], :exact, :up_to(10)) fails :zero_total
   expect approximate_shares([0, 0], :exact, :up_to(10)) fails :zero_total
   expect approximate_shares([5, -5], :exact, :up_to(10)) fails :negative_count
+  expect approximate_shares([3, -1], :exact, :up_to(10)) fails :negative_count
   expect approximate_shares([Int.max_value(), 1], :exact, :up_to(10)) fails :total_too_large
+}
+
+test "each failure for counts has a text that says what's wrong" {
+  expect "{CountsError.negative_count}" == "a count can't be negative"
+  expect "{CountsError.zero_total}" == "the counts add up to 0, so they have no shares"
+  expect "{CountsError.total_too_large}"
+    == "the counts add up to more than 9,223,372,036,854,775,807"
+}
+
+test "a count that's the whole total is all, unless it's a decimal" {
+  alone = approximate_shares([7], one_in(100), :up_to(10))
+  expect texts(alone.parts, :chance) == ["all"] and texts(alone.parts, :percent) == ["100%"]
+  expect alone.adds_up and alone.percentages_add_up
+
+  decimals = approximate_shares([0, 7], one_in(100), :one_of([]))
+  expect decimals.parts.all(part => part.is_decimal)
+  expect texts(decimals.parts, :chance) == ["0", "1"]
+  expect texts(decimals.parts, :percent) == ["0%", "100%"]
+  expect decimals.adds_up and decimals.percentages_add_up
+}
+
+test "equal shares are exact decimals only if that costs two more places at most" {
+  eight = approximate_shares(List.filled(8, 1), one_in(100), hundredths)
+  expect texts(eight.parts, :percent) == List.filled(8, "12.5%")
+  expect eight.adds_up and eight.percentages_add_up
+
+  thirty_two = approximate_shares(List.filled(32, 1), one_in(100), hundredths)
+  expect texts(thirty_two.parts, :percent) == List.filled(32, "just over 3%")
+  expect not thirty_two.adds_up and not thirty_two.percentages_add_up
+}
+
+test "thirds that can't be exact add up as decimals, unless all three are tied" {
+  unequal = approximate_shares([1, 2], :exact, hundredths)
+  expect texts(unequal.parts, :percent) == ["just over 33.3%", "nearly 66.7%"]
+  expect unequal.adds_up and unequal.percentages_add_up
+
+  tied = approximate_shares([1, 1, 1], :exact, hundredths)
+  expect texts(tied.parts, :percent) == List.filled(3, "just over 33.3%")
+  expect not tied.adds_up and not tied.percentages_add_up
+}
+
+test "a relative tolerance can need thousandths, whose percentages needn't add up" {
+  round_numbers: Denominators = :one_of([10, 100, 1000])
+  absolute = approximate_shares([900, 85, 15], one_in(20), round_numbers)
+  expect absolute.parts.all(part => part.denominator == 100 and not part.is_decimal)
+  expect texts(absolute.parts, :percent) == ["90%", "nearly 9%", "more than 1%"]
+  expect absolute.adds_up and absolute.percentages_add_up
+
+  relative = approximate_shares([900, 85, 15], :relative(Ratio(1, 20)), round_numbers)
+  expect relative.parts.all(part => part.denominator == 1000 and not part.is_decimal)
+  expect texts(relative.parts, :percent) == ["90%", "nearly 9%", "less than 2%"]
+  expect relative.adds_up and not relative.percentages_add_up
 }
