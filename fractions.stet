@@ -6,22 +6,22 @@ must not panic
 
 import ./src/approximation
 import ./src/decimals
-import ./src/denominators as choosing
+import ./src/denominator_search { allows }
 import ./src/meaning
 import ./src/ratio
+import ./src/share_counts
+import ./src/share_meaning
 import ./src/shares
-import ./src/ways
-import ./src/whole as counting
 import ./src/wording
 
 pub type Ratio = ratio.Ratio
 pub type RatioError = ratio.RatioError
-pub type CountsError = counting.CountsError
+pub type CountsError = share_counts.CountsError
 pub type Denominator = ratio.Denominator
 pub type Kind = ratio.Kind
 pub type Margin = ratio.Margin
 pub type Tolerance = ratio.Tolerance
-pub type Denominators = choosing.Denominators
+pub type Denominators = denominator_search.Denominators
 pub type Approximation = approximation.Approximation
 pub type Hedge = approximation.Hedge
 pub type Mixed = approximation.Mixed
@@ -46,13 +46,13 @@ pub fn approximate(
 
   // A fraction has an allowed denominator, and is within the tolerance.
   claim if not result.is_decimal {
-    choosing.allows(denominators, result.denominator)
+    allows(denominators, result.denominator)
       and meaning.is_within(value, tolerance, result.numerator, result.denominator)
   }
 
   // If any allowed denominator would do, the result is a fraction, and its own is no larger.
   claim every other: Denominator {
-    if choosing.allows(denominators, other) and meaning.suits(value, kind, tolerance, other) {
+    if allows(denominators, other) and meaning.suits(value, kind, tolerance, other) {
       not result.is_decimal and result.denominator <= other
     }
   }
@@ -61,7 +61,7 @@ pub fn approximate(
   // amount only passes over one that isn't above 0.
   claim every other: Denominator {
     every top: i128 {
-      if choosing.allows(denominators, other)
+      if allows(denominators, other)
           and meaning.is_within(value, tolerance, top, other)
           and (result.is_decimal or other < result.denominator) {
         0 < value.numerator < value.denominator and (kind == :chance or top <= 0)
@@ -92,7 +92,7 @@ pub fn approximate(
     meaning.is_within(value, meaning.a_thousandth(), result.numerator, result.denominator)
   }
 
-  found = choosing.smallest([value], kind, tolerance, denominators)
+  found = denominator_search.smallest([value], kind, tolerance, denominators)
   denominator = found else decimals.denominator_for([value], kind, tolerance)
   shown = approximation.over(value, kind, denominator, is_decimal: found is none)
 
@@ -130,14 +130,14 @@ pub fn approximate_together(
   // Fractions have an allowed denominator, and are within the tolerance.
   claim every shown in result {
     if not shown.is_decimal {
-      choosing.allows(denominators, shown.denominator)
+      allows(denominators, shown.denominator)
         and meaning.is_within(shown.value, tolerance, shown.numerator, shown.denominator)
     }
   }
 
   // If any allowed denominator would do for all, they're fractions, and their own is no larger.
   claim every other: Denominator {
-    if choosing.allows(denominators, other) and meaning.suits_all(values, kind, tolerance, other) {
+    if allows(denominators, other) and meaning.suits_all(values, kind, tolerance, other) {
       every shown in result { not shown.is_decimal and shown.denominator <= other }
     }
   }
@@ -182,7 +182,7 @@ pub fn approximate_together(
     }
   }
 
-  found = choosing.smallest(values, kind, tolerance, denominators)
+  found = denominator_search.smallest(values, kind, tolerance, denominators)
   denominator = found else decimals.denominator_for(values, kind, tolerance)
 
   // No whole number suits a chance between 0 and 1.
@@ -256,21 +256,27 @@ pub fn approximate_shares(counts: [Int], tolerance: Tolerance, denominators: Den
   // fewest decimal places are. If none that are few enough can be, the shares are just compared.
   claim if succeeds {
     values = result.values()
-    limits = ways.decimal_limits(values, tolerance)
-    if ways.has_allowed_way(values, [tolerance], denominators) {
+    limits = share_meaning.decimal_limits(values, tolerance)
+    if share_meaning.has_allowed_way(values, [tolerance], denominators) {
       result.adds_up
         and not result.are_decimals()
-        and ways.is_best_allowed_way(
+        and share_meaning.is_best_allowed_way(
           values,
           [tolerance],
           denominators,
           result.tops(),
           result.bottom(),
         )
-    } else if ways.has_decimal_way(values, tolerance, limits) {
+    } else if share_meaning.has_decimal_way(values, tolerance, limits) {
       result.adds_up
         and result.are_decimals()
-        and ways.is_best_decimal_way(values, tolerance, limits, result.tops(), result.bottom())
+        and share_meaning.is_best_decimal_way(
+          values,
+          tolerance,
+          limits,
+          result.tops(),
+          result.bottom(),
+        )
     } else {
       result.parts == approximate_together(values, tolerance, denominators)
     }
@@ -285,7 +291,7 @@ pub fn approximate_shares(counts: [Int], tolerance: Tolerance, denominators: Den
 
   // Whether or not they add up, fractions have an allowed denominator and are within the tolerance.
   claim if succeeds and not result.are_decimals() {
-    choosing.allows(denominators, result.bottom()) and every part in result.parts {
+    allows(denominators, result.bottom()) and every part in result.parts {
       meaning.is_within(part.value, tolerance, part.numerator, part.denominator)
     }
   }
@@ -306,7 +312,7 @@ pub fn approximate_shares(counts: [Int], tolerance: Tolerance, denominators: Den
     }
   }
 
-  whole = counting.Whole(counts)
+  whole = share_counts.Whole(counts)
   parts = if shares.as_fractions(whole, tolerance, denominators) is some(way) {
     shares.show(whole, way, is_decimal: false)
   } else if shares.as_decimals(whole, tolerance) is some(way) {
@@ -344,9 +350,9 @@ pub fn approximate_shares(counts: [Int], tolerance: Tolerance, denominators: Den
       parts[0].denominator <= 100 * compared
     }
   } by {
-    ways.short_enough_means(whole.shares, tolerance, compared)
+    share_meaning.short_enough_means(whole.shares, tolerance, compared)
     if meaning.has_right_places(whole.shares, :chance, tolerance, parts[0].denominator) {
-      ways.short_enough_means(whole.shares, tolerance, parts[0].denominator)
+      share_meaning.short_enough_means(whole.shares, tolerance, parts[0].denominator)
     }
   }
 

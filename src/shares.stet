@@ -3,21 +3,22 @@
 
 import ./approximation { Approximation }
 import ./decimals
-import ./denominators as choosing { Denominators }
+import ./denominator_search { Denominators }
 import ./meaning
 import ./percentage
 import ./ratio { Denominator, Ratio, Tolerance }
-import ./sharing { share_out }
-import ./ways
-import ./whole as counting { Whole }
+import ./share_counts { Whole }
+import ./share_meaning
+import ./share_rounding { share_out }
 
 // A denominator that has been shared out, with a numerator for each count.
 pub data Way { numerators: List<Int>, denominator: Denominator }
 
 pub fn as_fractions(whole: Whole, tolerance: Tolerance, denominators: Denominators) -> Way? {
-  claim (result is not none) == ways.has_allowed_way(whole.shares, [tolerance], denominators)
+  claim (result is not none)
+    == share_meaning.has_allowed_way(whole.shares, [tolerance], denominators)
   claim if result is some(way) {
-    ways.is_best_allowed_way(
+    share_meaning.is_best_allowed_way(
       whole.shares,
       [tolerance],
       denominators,
@@ -33,10 +34,12 @@ pub fn as_fractions(whole: Whole, tolerance: Tolerance, denominators: Denominato
 }
 
 pub fn as_decimals(whole: Whole, tolerance: Tolerance) -> Way? {
-  spec limits = ways.decimal_limits(whole.shares, tolerance)
-  claim (result is not none) == ways.has_decimal_way(whole.shares, tolerance, limits)
+  spec limits = share_meaning.decimal_limits(whole.shares, tolerance)
+  claim (result is not none) == share_meaning.has_decimal_way(whole.shares, tolerance, limits)
   claim if result is some(way) {
-    ways.is_best_decimal_way(whole.shares, tolerance, limits, way.numerators, way.denominator)
+    share_meaning.is_best_decimal_way(
+      whole.shares, tolerance, limits, way.numerators, way.denominator,
+    )
   }
 
   if shortest(whole, tolerance, [tolerance]) is some(found) { return found }
@@ -45,9 +48,11 @@ pub fn as_decimals(whole: Whole, tolerance: Tolerance) -> Way? {
 }
 
 fn shortest(whole: Whole, tolerance: Tolerance, limits: [Tolerance]) -> Way? {
-  claim (result is not none) == ways.has_decimal_way(whole.shares, tolerance, limits)
+  claim (result is not none) == share_meaning.has_decimal_way(whole.shares, tolerance, limits)
   claim if result is some(way) {
-    ways.is_best_decimal_way(whole.shares, tolerance, limits, way.numerators, way.denominator)
+    share_meaning.is_best_decimal_way(
+      whole.shares, tolerance, limits, way.numerators, way.denominator,
+    )
   }
 
   smallest_of(whole, limits, powers_to_try(whole.shares, tolerance))
@@ -57,24 +62,25 @@ fn shortest(whole: Whole, tolerance: Tolerance, limits: [Tolerance]) -> Way? {
 fn powers_to_try(shares: [Ratio], tolerance: Tolerance) -> List<Denominator> {
   claim every power: Denominator {
     result.has(power)
-      == (meaning.is_honest_power(shares, power) and ways.is_short_enough(shares, tolerance, power))
+      == (meaning.is_honest_power(shares, power)
+        and share_meaning.is_short_enough(shares, tolerance, power))
   }
 
   compared = decimals.denominator_for(shares, :chance, tolerance)
 
   // No other number of places is right for comparing.
-  proof ways.short_enough_means(shares, tolerance, compared)
+  proof share_meaning.short_enough_means(shares, tolerance, compared)
   decimals.honest_powers(shares).filter(power => power <= 100 * i128(compared))
 }
 
 fn smallest_of(whole: Whole, tolerances: [Tolerance], listed: [Denominator]) -> Way? {
   claim if result is some(way) {
     listed.has(way.denominator)
-      and ways.is_best_way(whole.shares, tolerances, way.numerators, way.denominator)
+      and share_meaning.is_best_way(whole.shares, tolerances, way.numerators, way.denominator)
   }
 
   claim every other in listed {
-    if ways.can_share_out(whole.shares, tolerances, other) {
+    if share_meaning.can_share_out(whole.shares, tolerances, other) {
       result is some(way) and way.denominator <= other
     }
   }
@@ -91,9 +97,10 @@ fn smallest_of(whole: Whole, tolerances: [Tolerance], listed: [Denominator]) -> 
 // A denominator can only be shared out if it suits each share, so this starts at the first that
 // does.
 fn smallest_up_to(whole: Whole, tolerance: Tolerance, largest: Denominator) -> Way? {
-  claim (result is not none) == ways.has_allowed_way(whole.shares, [tolerance], :up_to(largest))
+  claim (result is not none)
+    == share_meaning.has_allowed_way(whole.shares, [tolerance], :up_to(largest))
   claim if result is some(way) {
-    ways.is_best_allowed_way(
+    share_meaning.is_best_allowed_way(
       whole.shares,
       [tolerance],
       :up_to(largest),
@@ -104,13 +111,13 @@ fn smallest_up_to(whole: Whole, tolerance: Tolerance, largest: Denominator) -> W
 
   prove every other: Denominator {
     every tops: List<Int> {
-      if ways.is_way(whole.shares, [tolerance], tops, other) {
+      if share_meaning.is_way(whole.shares, [tolerance], tops, other) {
         meaning.suits_all(whole.shares, :chance, tolerance, other)
       }
     }
   }
 
-  first = try choosing.smallest(whole.shares, :chance, tolerance, :up_to(largest))
+  first = try denominator_search.smallest(whole.shares, :chance, tolerance, :up_to(largest))
   for denominator in first..=largest {
     if share_out(whole, [tolerance], denominator) is some(numerators) {
       return Way { numerators, denominator }
@@ -121,7 +128,7 @@ fn smallest_up_to(whole: Whole, tolerance: Tolerance, largest: Denominator) -> W
 }
 
 pub fn show(whole: Whole, way: Way, is_decimal: Bool) -> List<Approximation> {
-  proved require ways.is_way(whole.shares, [], way.numerators, way.denominator)
+  proved require share_meaning.is_way(whole.shares, [], way.numerators, way.denominator)
   proved require if is_decimal { meaning.is_power_of_ten(way.denominator) }
   claim result.size == whole.shares.size and tops_of(result) == way.numerators
   claim every at, part in result {

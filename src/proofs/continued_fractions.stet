@@ -1,6 +1,6 @@
 // Why the mediant that the search stops at is the simplest fraction in the interval.
 
-part of search
+part of continued_fractions
 
 // The bounds are neighbors, and the interval lies strictly between them.
 spec fn surround(interval: Interval, left: Bound, right: Bound) -> Bool {

@@ -1,20 +1,20 @@
 // Shares out one denominator among the counts of a whole.
 
-part proofs/sharing
+part proofs/share_rounding
 
 import ./knapsack { Group }
 import ./meaning
 import ./ratio { Denominator, Ratio, Tolerance }
 import ./rounding { is_misleading, is_within, round_to }
-import ./ways
-import ./whole as counting { Whole }
+import ./share_counts { Whole }
+import ./share_meaning
 
 // Returns a numerator for each count, by the best way to share out the denominator, if there's one.
 pub fn share_out(whole: Whole, tolerances: [Tolerance], denominator: Denominator) -> List<Int>? {
   claim if result is some(tops) {
-    ways.is_best_way(whole.shares, tolerances, tops, denominator)
+    share_meaning.is_best_way(whole.shares, tolerances, tops, denominator)
   } else {
-    not ways.can_share_out(whole.shares, tolerances, denominator)
+    not share_meaning.can_share_out(whole.shares, tolerances, denominator)
   }
 
   groups = try groups_for(whole, tolerances, denominator)
@@ -22,9 +22,14 @@ pub fn share_out(whole: Whole, tolerances: [Tolerance], denominator: Denominator
   proof sizes_add_up(whole.ranks, groups)
   chosen = knapsack.choose(groups, spare)
   prove every other: List<Int> {
-    if ways.is_way(whole.shares, tolerances, other, denominator) {
+    if share_meaning.is_way(whole.shares, tolerances, other, denominator) {
       chosen is some(found)
-        and ways.is_as_good(whole.shares, tops_for(whole, denominator, found), other, denominator)
+        and share_meaning.is_as_good(
+          whole.shares,
+          tops_for(whole, denominator, found),
+          other,
+          denominator,
+        )
     }
   } by {
     no_way_beats_the_best_choice(whole, tolerances, denominator, groups, chosen, other)
@@ -46,7 +51,7 @@ fn groups_for(whole: Whole, tolerances: [Tolerance], denominator: Denominator) -
   claim if result is some(found) {
     are_right_groups(whole, tolerances, denominator, found)
   } else {
-    not ways.can_share_out(whole.shares, tolerances, denominator)
+    not share_meaning.can_share_out(whole.shares, tolerances, denominator)
   }
 
   var groups = List<Group>()
@@ -57,9 +62,9 @@ fn groups_for(whole: Whole, tolerances: [Tolerance], denominator: Denominator) -
     group = group_for(whole, rank, tolerances, denominator)
     if not group.may_go_down and not group.may_go_up {
       prove every tops: List<Int> {
-        not ways.is_way(whole.shares, tolerances, tops, denominator)
+        not share_meaning.is_way(whole.shares, tolerances, tops, denominator)
       } by {
-        if ways.is_way(whole.shares, tolerances, tops, denominator) {
+        if share_meaning.is_way(whole.shares, tolerances, tops, denominator) {
           at = first_of(whole, rank)
           options_are_down_and_up(whole, tolerances, denominator, at, group, tops[at])
         }
@@ -129,7 +134,7 @@ fn may_show(
 ) -> Bool {
   proved require 0 <= numerator <= denominator
   proved require meaning.size_of(meaning.excess(share, numerator, denominator)) < share.denominator
-  claim result == ways.is_option(share, tolerances, numerator, denominator)
+  claim result == share_meaning.is_option(share, tolerances, numerator, denominator)
 
   rounded = round_to(share, numerator, denominator)
   not is_misleading(share, :chance, numerator, denominator)

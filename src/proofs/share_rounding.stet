@@ -1,7 +1,7 @@
 // Why the ways to share out a denominator are just the choices of groups to round up, and the best
 // choice is the best way.
 
-part of sharing
+part of share_rounding
 
 spec fn count_at(whole: Whole, rank: Int) -> Int {
   claim 0 <= result <= whole.total
@@ -43,8 +43,8 @@ spec fn is_right_group(
   share = Ratio { numerator: whole.tallies[rank].count, denominator: whole.total }
   below = floor_at(whole, bottom, rank)
   group.size == whole.tallies[rank].times
-    and group.may_go_down == ways.is_option(share, tolerances, below, bottom)
-    and group.may_go_up == ways.is_option(share, tolerances, below + 1, bottom)
+    and group.may_go_down == share_meaning.is_option(share, tolerances, below, bottom)
+    and group.may_go_up == share_meaning.is_option(share, tolerances, below + 1, bottom)
     and group.overshoot == -meaning.excess(share, below + 1, bottom)
     and group.is_level == (rank > 0 and below == floor_at(whole, bottom, rank - 1))
 }
@@ -120,7 +120,7 @@ proof fn options_are_down_and_up(
     and is_right_group(whole, tolerances, bottom, whole.ranks[at], group)
 
   spec below = floor_at(whole, bottom, whole.ranks[at])
-  claim ways.is_option(whole.shares[at], tolerances, top, bottom)
+  claim share_meaning.is_option(whole.shares[at], tolerances, top, bottom)
     == ((top == below and group.may_go_down) or (top == below + 1 and group.may_go_up))
 }
 
@@ -211,7 +211,7 @@ proof fn counts_add_up(
   spec tops = tops_for(whole, bottom, ups)[..size]
   claim tops.sum()
     == sum_of_floors(whole, bottom, size) + whole.ranks[..size].sum(rank => raise_at(ups, rank))
-  claim ways.total_miss(whole.shares, tops, bottom)
+  claim share_meaning.total_miss(whole.shares, tops, bottom)
     == 2 * whole.ranks[..size].sum(rank => overshoot_at(groups, ups, rank))
       + whole.shares[..size].sum(share => share.numerator) * bottom
       - tops.sum() * whole.total
@@ -241,12 +241,14 @@ proof fn choice_is_a_way(
     and is_choice(whole, bottom, groups, ups)
 
   spec tops = tops_for(whole, bottom, ups)
-  claim ways.is_way(whole.shares, tolerances, tops, bottom)
-  claim ways.total_miss(whole.shares, tops, bottom) == 2 * knapsack.overshoot(groups, ups)
+  claim share_meaning.is_way(whole.shares, tolerances, tops, bottom)
+  claim share_meaning.total_miss(whole.shares, tops, bottom) == 2 * knapsack.overshoot(groups, ups)
 
   groups_add_up(whole.ranks, groups, ups)
   counts_add_up(whole, tolerances, bottom, groups, ups, whole.ranks.size)
-  prove every at, share in whole.shares { ways.is_option(share, tolerances, tops[at], bottom) } by {
+  prove every at, share in whole.shares {
+    share_meaning.is_option(share, tolerances, tops[at], bottom)
+  } by {
     options_are_down_and_up(whole, tolerances, bottom, at, groups[whole.ranks[at]], tops[at])
   }
 
@@ -281,7 +283,7 @@ proof fn way_is_a_choice(
   tops: [Int],
 ) {
   require are_right_groups(whole, tolerances, bottom, groups)
-    and ways.is_way(whole.shares, tolerances, tops, bottom)
+    and share_meaning.is_way(whole.shares, tolerances, tops, bottom)
 
   spec ups = ups_for(whole, bottom, tops)
   claim is_choice(whole, bottom, groups, ups) and tops == tops_for(whole, bottom, ups)
@@ -326,7 +328,7 @@ proof fn ties_go_to_larger_counts(whole: Whole, bottom: Denominator, ups: [Bool]
 
   spec tops = tops_for(whole, bottom, ups)
   spec other_tops = tops_for(whole, bottom, other)
-  claim ways.favors_larger_counts(whole.shares, tops, other_tops)
+  claim share_meaning.favors_larger_counts(whole.shares, tops, other_tops)
 
   b = first_of(whole, decider(ups, other))
   prove every a in 0..tops.size {
@@ -349,7 +351,7 @@ proof fn no_way_beats_the_best_choice(
   tops: [Int],
 ) {
   require are_right_groups(whole, tolerances, bottom, groups)
-    and ways.is_way(whole.shares, tolerances, tops, bottom)
+    and share_meaning.is_way(whole.shares, tolerances, tops, bottom)
   require groups.size <= 1 << 48
   require if chosen is some(ups) { is_choice(whole, bottom, groups, ups) }
   require every other: List<Bool> {
@@ -359,7 +361,7 @@ proof fn no_way_beats_the_best_choice(
   }
 
   claim chosen is some(ups)
-    and ways.is_as_good(whole.shares, tops_for(whole, bottom, ups), tops, bottom)
+    and share_meaning.is_as_good(whole.shares, tops_for(whole, bottom, ups), tops, bottom)
 
   other = ups_for(whole, bottom, tops)
   way_is_a_choice(whole, tolerances, bottom, groups, tops)

@@ -1,6 +1,6 @@
 // Why the search's answer is the smallest denominator that suits the value.
 
-part of denominators
+part of denominator_search
 
 spec fn whole_below(value: Ratio) -> Int { value.numerator.floor_div(value.denominator) }
 

@@ -1,11 +1,11 @@
 // Finds the smallest denominator that the caller allows, and that's close enough.
 
-part proofs/denominators
+part proofs/denominator_search
 
+import ./continued_fractions { Interval, simplest_in }
 import ./meaning
 import ./ratio { Allowance, Denominator, Kind, Ratio, Tolerance, allowance }
 import ./rounding { fits, round, round_honestly }
-import ./search { Interval, simplest_in }
 
 // The denominators that a result may have. A list can be in any order.
 pub type Denominators = one_of(List<Denominator>) | up_to(Denominator)

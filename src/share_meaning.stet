@@ -2,7 +2,7 @@
 // none of the code that it judges. The shares are counts over their total, and `tops` has a
 // numerator for each.
 
-import ./denominators as choosing { Denominators, allows }
+import ./denominator_search { Denominators, allows }
 import ./meaning
 import ./ratio { Denominator, Ratio, Tolerance }
 

@@ -5,7 +5,7 @@
 // bottoms. If that misses the interval, it replaces the one on its side. A run of misses on one
 // side is a term of the continued fraction, and is taken in one step, as in Euclid's algorithm.
 
-part proofs/search
+part proofs/continued_fractions
 
 // The numbers from `low / scale` to `high / scale`, apart from 0 and 1. At least one is left.
 pub data Interval { low: i128, high: i128, scale: i128 }
