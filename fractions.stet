@@ -11,7 +11,8 @@ import ./src/meaning
 import ./src/ratio
 import ./src/share_counts
 import ./src/share_meaning
-import ./src/shares
+import ./src/share_results
+import ./src/share_search
 import ./src/wording
 
 pub type Ratio = ratio.Ratio
@@ -23,6 +24,7 @@ pub type Margin = ratio.Margin
 pub type Tolerance = ratio.Tolerance
 pub type Denominators = denominator_search.Denominators
 pub type Approximation = approximation.Approximation
+pub type Shares = share_results.Shares
 pub type Hedge = approximation.Hedge
 pub type Mixed = approximation.Mixed
 pub type Style = wording.Style
@@ -197,24 +199,6 @@ pub fn approximate_together(
   approximation.all_over(values, kind, denominator, is_decimal: found is none)
 }
 
-pub data Shares {
-  // There's a result for each count.
-  parts: List<Approximation>,
-  // The numbers that were chosen add up to exactly 1.
-  adds_up: Bool,
-  // The numbers that `:percent` writes for them add up to exactly 100, whatever their hedges.
-  percentages_add_up: Bool,
-}
-
-spec fn Shares.values(self) -> [Ratio] { @parts.map(part => part.value) }
-spec fn Shares.tops(self) -> [Int] { shares.tops_of(@parts) }
-
-spec fn Shares.bottom(self) -> Int {
-  if @parts.size > 0 { @parts[0].denominator } else { 0 }
-}
-
-spec fn Shares.are_decimals(self) -> Bool { @parts.size > 0 and @parts[0].is_decimal }
-
 // Returns each count's share of their total, in the same order, over the smallest allowed
 // denominator that can be shared out so that they add up to 1. A share may be rounded the farther
 // way for that. If there's no such denominator, they're decimals, with at most two more places than
@@ -249,7 +233,7 @@ pub fn approximate_shares(counts: [Int], tolerance: Tolerance, denominators: Den
   // The caller is told truly whether they add up, and whether their percentages do.
   claim if succeeds { result.adds_up == (result.tops().sum() == result.bottom()) }
   claim if succeeds {
-    result.percentages_add_up == shares.make_a_hundred(result.parts)
+    result.percentages_add_up == share_results.make_a_hundred(result.parts)
   }
 
   // If an allowed denominator can be shared out, the smallest one is, in the best way. If not, the
@@ -313,10 +297,10 @@ pub fn approximate_shares(counts: [Int], tolerance: Tolerance, denominators: Den
   }
 
   whole = share_counts.Whole(counts)
-  parts = if shares.as_fractions(whole, tolerance, denominators) is some(way) {
-    shares.show(whole, way, is_decimal: false)
-  } else if shares.as_decimals(whole, tolerance) is some(way) {
-    shares.show(whole, way, is_decimal: true)
+  parts = if share_search.as_fractions(whole, tolerance, denominators) is some(way) {
+    share_results.show(whole, way, is_decimal: false)
+  } else if share_search.as_decimals(whole, tolerance) is some(way) {
+    share_results.show(whole, way, is_decimal: true)
   } else {
     approximate_together(whole.shares, tolerance, denominators)
   }
@@ -361,8 +345,8 @@ pub fn approximate_shares(counts: [Int], tolerance: Tolerance, denominators: Den
   }
 
   Shares {
-    adds_up: shares.add_up(parts),
-    percentages_add_up: shares.percentages_add_up(parts),
+    adds_up: share_results.add_up(parts),
+    percentages_add_up: share_results.percentages_add_up(parts),
     parts,
   }
 }

@@ -1,17 +1,14 @@
-// Finds the smallest denominator, or the fewest decimal places, that can be shared out, and turns
-// that into results.
+// Finds the smallest denominator, or the fewest decimal places, that can be shared out.
 
-import ./approximation { Approximation }
 import ./decimals
 import ./denominator_search { Denominators }
 import ./meaning
-import ./percentage
 import ./ratio { Denominator, Ratio, Tolerance }
 import ./share_counts { Whole }
 import ./share_meaning
 import ./share_rounding { share_out }
 
-// A denominator that has been shared out, with a numerator for each count.
+// What a search finds: a denominator that has been shared out, with a numerator for each count.
 pub data Way { numerators: List<Int>, denominator: Denominator }
 
 pub fn as_fractions(whole: Whole, tolerance: Tolerance, denominators: Denominators) -> Way? {
@@ -125,71 +122,4 @@ fn smallest_up_to(whole: Whole, tolerance: Tolerance, largest: Denominator) -> W
   }
 
   none
-}
-
-pub fn show(whole: Whole, way: Way, is_decimal: Bool) -> List<Approximation> {
-  proved require share_meaning.is_way(whole.shares, [], way.numerators, way.denominator)
-  proved require if is_decimal { meaning.is_power_of_ten(way.denominator) }
-  claim result.size == whole.shares.size and tops_of(result) == way.numerators
-  claim every at, part in result {
-    part.value == whole.shares[at]
-      and part.kind == :chance
-      and part.denominator == way.denominator
-      and part.is_decimal == is_decimal
-  }
-
-  List.filled_by(whole.shares.size, at => {
-    approximation.of_share(whole.shares[at], way.numerators[at], way.denominator, is_decimal)
-  })
-}
-
-pub spec fn tops_of(parts: [Approximation]) -> [Int] {
-  claim result.size == parts.size and every at, part in parts { result[at] == part.numerator }
-
-  parts.map(part => Int(part.numerator))
-}
-
-// Whether these chances, which have one denominator, are shown as adding up to 1.
-pub fn add_up(parts: [Approximation]) -> Bool {
-  proved require parts.size > 0 and every part in parts { 0 <= part.numerator <= part.denominator }
-  claim result == (tops_of(parts).sum() == parts[0].denominator)
-
-  var sum: i128 = 0
-  for at, part in parts {
-    invariant sum == tops_of(parts)[..at].sum() and 0 <= sum <= at * (1 << 63)
-
-    sum += part.numerator
-  }
-
-  sum == parts[0].denominator
-}
-
-// The percentages have the same number of places, and their sum is 100.
-pub spec fn make_a_hundred(parts: [Approximation]) -> Bool {
-  opaque
-
-  every part in parts {
-    parts.sum(each => percentage.of(each).numerator) == 100 * percentage.of(part).denominator
-  }
-}
-
-// Whether the percentages that are written for these chances, which are from one call, make 100.
-pub fn percentages_add_up(parts: [Approximation]) -> Bool {
-  proved require parts.size > 0 and every part in parts { 0 <= part.numerator <= part.denominator }
-  proved require every part in parts {
-    part.denominator == parts[0].denominator and part.is_decimal == parts[0].is_decimal
-  }
-
-  claim result == make_a_hundred(parts)
-
-  hundred = 100 * i128(percentage.of(parts[0]).denominator)
-  var sum: i128 = 0
-  for at, part in parts {
-    invariant sum == parts[..at].sum(each => percentage.of(each).numerator)
-    invariant 0 <= sum <= at * (1 << 63)
-
-    sum += percentage.of(part).numerator
-  }
-
-  sum == hundred
 }
