@@ -154,7 +154,7 @@ pub fn of_share(
 
 // Returns the hedge for showing the value as `numerator / denominator`.
 pub fn hedge_for(value: Ratio, kind: Kind, numerator: i128, denominator: Denominator) -> Hedge {
-  proved require is_in_reach(value, numerator, denominator)
+  proved require miss_cannot_overflow(value, numerator, denominator)
   proved require meaning.is_honest(value, kind, numerator, denominator)
   claim is_right_hedge(result, value, kind, numerator, denominator)
 
@@ -188,7 +188,7 @@ pub spec fn is_right_hedge(hedge: Hedge, value: Ratio, kind: Kind, top: Int, bot
 }
 
 // The fraction is close enough to the value that comparing them can't overflow.
-pub spec fn is_in_reach(value: Ratio, top: Int, bottom: Int) -> Bool {
+pub spec fn miss_cannot_overflow(value: Ratio, top: Int, bottom: Int) -> Bool {
   meaning.size_of(meaning.excess(value, top, bottom)) <= 1 << 120
 }
 

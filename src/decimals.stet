@@ -29,18 +29,18 @@ pub fn denominator_for(values: [Ratio], kind: Kind, tolerance: Tolerance) -> Den
 
   claim if tolerance.is_zero() { meaning.suits_all(values, kind, a_thousandth, result) }
 
-  if shortest(values, kind, [tolerance]) is some(found) { return found }
+  if fewest_places(values, kind, [tolerance]) is some(found) { return found }
   if not tolerance.is_zero() { return finest }
 
   prove every value in values { meaning.suits(value, kind, a_thousandth, finest) } by {
-    meaning.thousandths_are_in_reach(value, kind, finest)
+    meaning.suits_within_a_thousandth(value, kind, finest)
   }
 
-  shortest(values, kind, [a_tenth_of_a_percent, a_thousandth]) else finest
+  fewest_places(values, kind, [a_tenth_of_a_percent, a_thousandth]) else finest
 }
 
 // Returns the smallest power of ten at which each value meets all of the tolerances.
-fn shortest(values: [Ratio], kind: Kind, tolerances: [Tolerance]) -> Denominator? {
+fn fewest_places(values: [Ratio], kind: Kind, tolerances: [Tolerance]) -> Denominator? {
   claim if meaning.is_enough_places(values, kind, tolerances, finest) { result is not none }
   claim if result is some(found) { meaning.is_enough_places(values, kind, tolerances, found) }
   claim every other: Denominator {

@@ -91,7 +91,7 @@ pub fn choose(groups: [Group], spare: Int) -> List<Bool>? {
   }
 
   // Without equal shares, this turns down nearly all that the table would, and far sooner.
-  if not is_in_reach(groups, spare) { return none }
+  if not could_use_spare(groups, spare) { return none }
 
   var rows: List<Row> = [first_row(spare)]
   var ups = List.filled(groups.size, false), left = spare, has_room = true
@@ -119,7 +119,7 @@ pub fn choose(groups: [Group], spare: Int) -> List<Bool>? {
 }
 
 // Whether `spare` is between the number of shares that must go up and the number that may.
-fn is_in_reach(groups: [Group], spare: Int) -> Bool {
+fn could_use_spare(groups: [Group], spare: Int) -> Bool {
   proved require groups.sum(group => group.size) <= 1 << 48
   claim if result { 0 <= spare <= 1 << 48 }
   claim every ups: List<Bool> {

@@ -2,7 +2,7 @@
 
 part proofs/percentage
 
-import ./approximation { Approximation, Hedge, hedge_for, is_in_reach, is_right_hedge }
+import ./approximation { Approximation, Hedge, hedge_for, miss_cannot_overflow, is_right_hedge }
 import ./meaning
 import ./ratio { Denominator, Kind, Ratio }
 import ./rounding { round, round_honestly }
@@ -50,7 +50,7 @@ pub fn of(shown: Approximation) -> Percentage {
   }
 
   numerator = whole_percent(shown)
-  proof stays_in_reach(shown.value, shown.numerator, shown.denominator, numerator)
+  proof two_misses_cannot_overflow(shown.value, shown.numerator, shown.denominator, numerator)
   Percentage {
     numerator,
     denominator: 1,

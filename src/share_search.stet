@@ -25,8 +25,8 @@ pub fn as_fractions(whole: Whole, tolerance: Tolerance, denominators: Denominato
   }
 
   match denominators {
-    :one_of(listed) => smallest_of(whole, [tolerance], listed)
-    :up_to(largest) => smallest_up_to(whole, tolerance, largest)
+    :one_of(listed) => share_out_listed(whole, [tolerance], listed)
+    :up_to(largest) => share_out_up_to(whole, tolerance, largest)
   }
 }
 
@@ -39,12 +39,12 @@ pub fn as_decimals(whole: Whole, tolerance: Tolerance) -> Way? {
     )
   }
 
-  if shortest(whole, tolerance, [tolerance]) is some(found) { return found }
+  if share_out_places(whole, tolerance, [tolerance]) is some(found) { return found }
   if not tolerance.is_zero() { return none }
-  shortest(whole, tolerance, [decimals.a_tenth_of_a_percent, decimals.a_thousandth])
+  share_out_places(whole, tolerance, [decimals.a_tenth_of_a_percent, decimals.a_thousandth])
 }
 
-fn shortest(whole: Whole, tolerance: Tolerance, limits: [Tolerance]) -> Way? {
+fn share_out_places(whole: Whole, tolerance: Tolerance, limits: [Tolerance]) -> Way? {
   claim (result is not none) == share_meaning.has_decimal_way(whole.shares, tolerance, limits)
   claim if result is some(way) {
     share_meaning.is_best_decimal_way(
@@ -52,7 +52,7 @@ fn shortest(whole: Whole, tolerance: Tolerance, limits: [Tolerance]) -> Way? {
     )
   }
 
-  smallest_of(whole, limits, powers_to_try(whole.shares, tolerance))
+  share_out_listed(whole, limits, powers_to_try(whole.shares, tolerance))
 }
 
 // Adding up may cost two more places than comparing the shares does.
@@ -70,7 +70,7 @@ fn powers_to_try(shares: [Ratio], tolerance: Tolerance) -> List<Denominator> {
   decimals.honest_powers(shares).filter(power => power <= 100 * i128(compared))
 }
 
-fn smallest_of(whole: Whole, tolerances: [Tolerance], listed: [Denominator]) -> Way? {
+fn share_out_listed(whole: Whole, tolerances: [Tolerance], listed: [Denominator]) -> Way? {
   claim if result is some(way) {
     listed.has(way.denominator)
       and share_meaning.is_best_way(whole.shares, tolerances, way.numerators, way.denominator)
@@ -93,7 +93,7 @@ fn smallest_of(whole: Whole, tolerances: [Tolerance], listed: [Denominator]) -> 
 
 // A denominator can only be shared out if it suits each share, so this starts at the first that
 // does.
-fn smallest_up_to(whole: Whole, tolerance: Tolerance, largest: Denominator) -> Way? {
+fn share_out_up_to(whole: Whole, tolerance: Tolerance, largest: Denominator) -> Way? {
   claim (result is not none)
     == share_meaning.has_allowed_way(whole.shares, [tolerance], :up_to(largest))
   claim if result is some(way) {

@@ -56,7 +56,7 @@ proof fn stays_on_its_side(value: Ratio, kind: Kind, top: i128, bottom: Denomina
 }
 
 // One of the two fractions on either side of a value is honest, and neither is over one part away.
-pub proof fn thousandths_are_in_reach(value: Ratio, kind: Kind, bottom: Denominator) {
+pub proof fn suits_within_a_thousandth(value: Ratio, kind: Kind, bottom: Denominator) {
   require bottom >= 1000
   claim suits(value, kind, a_thousandth(), bottom)
 

@@ -3,10 +3,10 @@
 part of percentage
 
 // The first rounding misses by less than 1, and the second by less than a hundredth.
-proof fn stays_in_reach(value: Ratio, top: i128, bottom: Denominator, percent: i128) {
+proof fn two_misses_cannot_overflow(value: Ratio, top: i128, bottom: Denominator, percent: i128) {
   require meaning.size_of(meaning.excess(value, top, bottom)) < value.denominator
   require meaning.size_of(100 * top - percent * bottom) < bottom
-  claim is_in_reach(value, percent, 100)
+  claim miss_cannot_overflow(value, percent, 100)
 
   excess = meaning.excess(value, percent, 100)
   second_miss = (100 * top - percent * bottom) * value.denominator
