@@ -8,6 +8,7 @@ import ./src/approximation
 import ./src/decimals
 import ./src/denominator_search { allows }
 import ./src/meaning
+import ./src/mixed_number
 import ./src/ratio
 import ./src/share_counts
 import ./src/share_meaning
@@ -26,7 +27,7 @@ pub type Denominators = denominator_search.Denominators
 pub type Approximation = approximation.Approximation
 pub type Shares = share_results.Shares
 pub type Hedge = approximation.Hedge
-pub type Mixed = approximation.Mixed
+pub type Mixed = mixed_number.Mixed
 pub type Style = wording.Style
 pub type Hedging = wording.Hedging
 

@@ -1,6 +1,7 @@
 // A value, the number that's shown for it, and the hedge that goes between them.
 
 import ./meaning
+import ./mixed_number { Mixed, to_mixed }
 import ./ratio { Denominator, Kind, Ratio, Tolerance }
 import ./rounding { round_honestly }
 import ./wording { Hedging, Style }
@@ -192,26 +193,10 @@ pub spec fn miss_cannot_overflow(value: Ratio, top: Int, bottom: Int) -> Bool {
   meaning.size_of(meaning.excess(value, top, bottom)) <= 1 << 120
 }
 
-// A number as a sign, a whole part and a proper fraction.
-pub data Mixed { is_negative: Bool, whole: i128, numerator: Int, denominator: Denominator }
-  where whole >= 0 and 0 <= numerator < denominator
-
 // Returns the number that's shown, with its whole part split off.
 pub fn Approximation.split(self) -> Mixed {
   claim result.denominator == @denominator and result.is_negative == (@numerator < 0)
   claim result.whole * @denominator + result.numerator == meaning.size_of(@numerator)
 
   to_mixed(@numerator, @denominator)
-}
-
-pub fn to_mixed(numerator: i128, denominator: Denominator) -> Mixed {
-  proved require numerator >= -(1 << 126)
-
-  size = numerator.abs()
-  Mixed {
-    is_negative: numerator < 0,
-    whole: size / denominator,
-    numerator: Int(size % denominator),
-    denominator,
-  }
 }

@@ -1,7 +1,7 @@
 // Writes a number in digits, or with fraction characters.
 
-import ./approximation { Mixed }
 import ./meaning
+import ./mixed_number { Mixed }
 
 // As in "2 3/4", "3/4" or "2".
 pub fn mixed(number: Mixed) -> Text {

@@ -1,7 +1,8 @@
 // Puts a hedge and a number together.
 
-import ./approximation { Approximation, Hedge, Mixed, to_mixed }
+import ./approximation { Approximation, Hedge }
 import ./digits
+import ./mixed_number { Mixed, to_mixed }
 import ./percentage
 import ./ratio { Ratio }
 import ./words

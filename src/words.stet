@@ -1,8 +1,8 @@
 // Writes a number in English words. One that has a part of 100 or more is left in digits, since
 // "two hundred tenths" and the like are hard to read, and can be read in two ways.
 
-import ./approximation { Mixed }
 import ./digits
+import ./mixed_number { Mixed }
 
 type Small = Int where 0 <= it < 100
 
