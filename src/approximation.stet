@@ -19,16 +19,8 @@ pub type Approximation {
   pub readonly hedge: Hedge,
   pub readonly is_decimal: Bool,
 } where -(1 << 126) <= numerator <= 1 << 126
-  // It's hedged just when it's inexact, and in the right direction.
-  claim match @hedge {
-    :exact => meaning.excess(@value, @numerator, @denominator) == 0
-    :just_under | :well_under => meaning.excess(@value, @numerator, @denominator) < 0
-    :just_over | :well_over => meaning.excess(@value, @numerator, @denominator) > 0
-  }
-
-  // It's "less than" or "more than" just when the miss isn't near.
-  claim (@hedge is :well_under | :well_over)
-    == not meaning.is_near(@value, @kind, @numerator, @denominator)
+  // It's hedged just when it's inexact, in the right direction, and only a near miss is called so.
+  claim is_right_hedge(@hedge, @value, @kind, @numerator, @denominator)
 
   // Someone who takes "nearly" or "about" at its word is never out by over a quarter of the value.
   // Nor, for a chance, by over a quarter of the chance that it doesn't happen.
@@ -40,10 +32,8 @@ pub type Approximation {
       }
   }
 
-  // A small chance isn't shown as none, nor a large one as all.
-  claim if @kind == :chance and 0 < @value.numerator < @value.denominator {
-    0 < @numerator < @denominator
-  }
+  // A small chance or amount isn't shown as none, nor a large chance as all.
+  claim meaning.is_honest(@value, @kind, @numerator, @denominator)
 
   // It's one of the two numerators that are next to the value.
   claim meaning.size_of(meaning.excess(@value, @numerator, @denominator)) < @value.denominator
@@ -51,11 +41,9 @@ pub type Approximation {
   // All is shown as all.
   claim if @value.numerator == @value.denominator { @numerator == @denominator }
 
-  // The sign is never wrong or lost, so an amount above 0 isn't shown as 0. A negative value that's
-  // shown as 0 is "less than 0".
+  // The sign is never wrong or lost. A negative value that's shown as 0 is "less than 0".
   claim (@value.numerator > 0) == (@numerator > 0)
   claim (@value.numerator < 0) == (@numerator < 0 or (@numerator == 0 and @hedge == :well_under))
-  claim meaning.is_honest(@value, @kind, @numerator, @denominator)
 
   // A decimal's denominator is a power of ten.
   claim if @is_decimal { meaning.is_power_of_ten(@denominator) }
