@@ -242,12 +242,12 @@ pub fn approximate_shares(counts: [Int], tolerance: Tolerance, denominators: Den
   claim if succeeds {
     values = result.values()
     limits = share_meaning.decimal_limits(values, tolerance)
-    if share_meaning.has_allowed_way(values, [tolerance], denominators) {
+    if share_meaning.has_allowed_way(values, tolerance, denominators) {
       result.adds_up
         and not result.are_decimals()
         and share_meaning.is_best_allowed_way(
           values,
-          [tolerance],
+          tolerance,
           denominators,
           result.tops(),
           result.bottom(),

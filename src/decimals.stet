@@ -1,4 +1,7 @@
 // Chooses how many places a decimal has, when no allowed denominator will do.
+//
+// Here and in the modules for shares, `tolerance` is the one that the caller gave, and `limits` are
+// those that one try has to keep to. They only differ on the second try of `try_limits`.
 
 import ./meaning
 import ./ratio { Denominator, Kind, Ratio, Tolerance }
@@ -11,8 +14,19 @@ const powers_of_ten: List<Denominator> = List.filled_by(19, places => Denominato
 
 // No decimal is exactly 1/3, and 18 threes would help nobody, so it keeps to both of these. The
 // first gives a small value about three digits, and the second keeps a large one's fraction.
-pub const a_tenth_of_a_percent: Tolerance = :relative(Ratio { numerator: 1, denominator: 1000 })
-pub const a_thousandth: Tolerance = :absolute(Ratio { numerator: 1, denominator: 1000 })
+const a_tenth_of_a_percent: Tolerance = :relative(Ratio { numerator: 1, denominator: 1000 })
+const a_thousandth: Tolerance = :absolute(Ratio { numerator: 1, denominator: 1000 })
+
+// Searches within the caller's tolerance. If that's 0 and nothing is found, it tries again within
+// both 0.1% and 0.001.
+pub inline fn try_limits<Found: Owned>(
+  tolerance: Tolerance,
+  search: fn([Tolerance]) -> Found?,
+) -> Found? {
+  if search([tolerance]) is some(found) { return found }
+  if not tolerance.is_zero() { return none }
+  search([a_tenth_of_a_percent, a_thousandth])
+}
 
 // Returns the power of ten that all of the values are to be written over.
 pub fn denominator_for(values: [Ratio], kind: Kind, tolerance: Tolerance) -> Denominator {
@@ -29,46 +43,48 @@ pub fn denominator_for(values: [Ratio], kind: Kind, tolerance: Tolerance) -> Den
 
   claim if tolerance.is_zero() { meaning.suits_all(values, kind, a_thousandth, result) }
 
-  if fewest_places(values, kind, [tolerance]) is some(found) { return found }
-  if not tolerance.is_zero() { return finest }
-
   prove every value in values { meaning.suits(value, kind, a_thousandth, finest) } by {
     meaning.suits_within_a_thousandth(value, kind, finest)
   }
 
-  fewest_places(values, kind, [a_tenth_of_a_percent, a_thousandth]) else finest
+  try_limits(tolerance, limits => fewest_places(values, kind, limits)) else finest
 }
 
-// Returns the smallest power of ten at which each value meets all of the tolerances.
-fn fewest_places(values: [Ratio], kind: Kind, tolerances: [Tolerance]) -> Denominator? {
-  claim if meaning.is_enough_places(values, kind, tolerances, finest) { result is not none }
-  claim if result is some(found) { meaning.is_enough_places(values, kind, tolerances, found) }
+// Returns the smallest power of ten at which each value meets all of the limits.
+fn fewest_places(values: [Ratio], kind: Kind, limits: [Tolerance]) -> Denominator? {
+  claim if meaning.is_enough_places(values, kind, limits, finest) { result is not none }
+  claim if result is some(found) { meaning.is_enough_places(values, kind, limits, found) }
   claim every other: Denominator {
-    if meaning.is_enough_places(values, kind, tolerances, other) {
+    if meaning.is_enough_places(values, kind, limits, other) {
       result is some(found) and found <= other
     }
   }
 
   proof powers_are_listed()
-  powers_of_ten.first_where(power => all_read_well(values, kind, tolerances, power))
+  powers_of_ten.first_where(power => all_read_well(values, kind, limits, power))
 }
 
-fn all_read_well(values: [Ratio], kind: Kind, tolerances: [Tolerance], power: Denominator) -> Bool {
+fn all_read_well(values: [Ratio], kind: Kind, limits: [Tolerance], power: Denominator) -> Bool {
   claim if meaning.is_power_of_ten(power) {
-    result == meaning.is_enough_places(values, kind, tolerances, power)
+    result == meaning.is_enough_places(values, kind, limits, power)
   }
 
-  tolerances.all(tolerance => values.all(value => reads_well(value, kind, tolerance, power)))
+  limits.all(limit => values.all(value => reads_well(value, kind, limit, power)))
+}
+
+fn reads_well(value: Ratio, kind: Kind, limit: Tolerance, power: Denominator) -> Bool {
+  claim if limit.is_zero() and meaning.suits(value, kind, limit, power) { result }
+  claim result == meaning.rounds_well(value, kind, limit, power)
+
+  rounds_honestly(value, kind, power) and fits(value, kind, limit, power)
 }
 
 // People take a decimal to be rounded in the usual way. So 0.0001 gets more places, and isn't
 // pushed up to 0.01, even if that's within the tolerance.
-fn reads_well(value: Ratio, kind: Kind, tolerance: Tolerance, denominator: Denominator) -> Bool {
-  claim if tolerance.is_zero() and meaning.suits(value, kind, tolerance, denominator) { result }
-  claim result == meaning.rounds_well(value, kind, tolerance, denominator)
+fn rounds_honestly(value: Ratio, kind: Kind, power: Denominator) -> Bool {
+  claim result == meaning.rounds_honestly(value, kind, power)
 
-  not is_misleading(value, kind, round(value, denominator).numerator, denominator)
-    and fits(value, kind, tolerance, denominator)
+  not is_misleading(value, kind, round(value, power).numerator, power)
 }
 
 // Returns the powers of ten at which ordinary rounding takes no chance between 0 and 1 to 0 or 1.
@@ -80,15 +96,9 @@ pub fn honest_powers(chances: [Ratio]) -> List<Denominator> {
 }
 
 fn all_round_honestly(chances: [Ratio], power: Denominator) -> Bool {
-  claim result == every chance in chances { meaning.rounds_honestly(chance, power) }
+  claim result == every chance in chances { meaning.rounds_honestly(chance, :chance, power) }
 
-  chances.all(chance => rounds_honestly(chance, power))
-}
-
-fn rounds_honestly(chance: Ratio, power: Denominator) -> Bool {
-  claim result == meaning.rounds_honestly(chance, power)
-
-  not is_misleading(chance, :chance, round(chance, power).numerator, power)
+  chances.all(chance => rounds_honestly(chance, :chance, power))
 }
 
 proof fn powers_are_listed() {

@@ -117,39 +117,34 @@ pub spec fn rounds_well(value: Ratio, kind: Kind, tolerance: Tolerance, bottom: 
   }
 }
 
-pub spec fn rounds_honestly(chance: Ratio, bottom: Int) -> Bool {
+pub spec fn rounds_honestly(value: Ratio, kind: Kind, bottom: Int) -> Bool {
   any top: i128 {
-    is_rounded(chance, top, bottom) and is_honest(chance, :chance, top, bottom)
+    is_rounded(value, top, bottom) and is_honest(value, kind, top, bottom)
   }
 }
 
 // At this many places, rounding in the usual way takes no chance between 0 and 1 to 0 or 1.
 pub spec fn is_honest_power(chances: [Ratio], bottom: Int) -> Bool {
-  is_power_of_ten(bottom) and every chance in chances { rounds_honestly(chance, bottom) }
+  is_power_of_ten(bottom) and every chance in chances { rounds_honestly(chance, :chance, bottom) }
 }
 
-// Every value rounds well at this many places, for each of the tolerances.
+// Every value rounds well at this many places, for each of the limits.
 pub spec fn is_enough_places(
   values: [Ratio],
   kind: Kind,
-  tolerances: [Tolerance],
+  limits: [Tolerance],
   bottom: Int,
 ) -> Bool {
-  is_power_of_ten(bottom) and every tolerance in tolerances {
-    every value in values { rounds_well(value, kind, tolerance, bottom) }
+  is_power_of_ten(bottom) and every limit in limits {
+    every value in values { rounds_well(value, kind, limit, bottom) }
   }
 }
 
 // Either these places are enough or there are 18 of them, and no fewer would be enough.
-spec fn is_fewest_places(
-  values: [Ratio],
-  kind: Kind,
-  tolerances: [Tolerance],
-  bottom: Int,
-) -> Bool {
-  (is_enough_places(values, kind, tolerances, bottom) or bottom == 1_000_000_000_000_000_000)
+spec fn is_fewest_places(values: [Ratio], kind: Kind, limits: [Tolerance], bottom: Int) -> Bool {
+  (is_enough_places(values, kind, limits, bottom) or bottom == 1_000_000_000_000_000_000)
     and every other: Denominator {
-      if is_enough_places(values, kind, tolerances, other) { bottom <= other }
+      if is_enough_places(values, kind, limits, other) { bottom <= other }
     }
 }
 

@@ -6,11 +6,11 @@ import ./denominator_search { Denominators, allows }
 import ./meaning
 import ./ratio { Denominator, Ratio, Tolerance }
 
-// The share is rounded down or up, or stays exact. It isn't hidden, and is within each tolerance.
-pub spec fn is_option(share: Ratio, tolerances: [Tolerance], top: Int, bottom: Int) -> Bool {
+// The share is rounded down or up, or stays exact. It isn't hidden, and is within each limit.
+pub spec fn is_option(share: Ratio, limits: [Tolerance], top: Int, bottom: Int) -> Bool {
   meaning.size_of(meaning.excess(share, top, bottom)) < share.denominator
     and meaning.is_honest(share, :chance, top, bottom)
-    and every tolerance in tolerances { meaning.is_within(share, tolerance, top, bottom) }
+    and every limit in limits { meaning.is_within(share, limit, top, bottom) }
 }
 
 // A smaller count never gets a larger numerator, and equal counts get the same.
@@ -22,15 +22,15 @@ pub spec fn keeps_order(shares: [Ratio], tops: [Int]) -> Bool {
   }
 }
 
-pub spec fn is_way(shares: [Ratio], tolerances: [Tolerance], tops: [Int], bottom: Int) -> Bool {
+pub spec fn is_way(shares: [Ratio], limits: [Tolerance], tops: [Int], bottom: Int) -> Bool {
   tops.size == shares.size
     and tops.sum() == bottom
     and keeps_order(shares, tops)
-    and every at, share in shares { is_option(share, tolerances, tops[at], bottom) }
+    and every at, share in shares { is_option(share, limits, tops[at], bottom) }
 }
 
-pub spec fn can_share_out(shares: [Ratio], tolerances: [Tolerance], bottom: Int) -> Bool {
-  any tops: List<Int> { is_way(shares, tolerances, tops, bottom) }
+pub spec fn can_share_out(shares: [Ratio], limits: [Tolerance], bottom: Int) -> Bool {
+  any tops: List<Int> { is_way(shares, limits, tops, bottom) }
 }
 
 // The sum of the sizes of the misses, times the total and the denominator.
@@ -58,39 +58,34 @@ pub spec fn is_as_good(shares: [Ratio], tops: [Int], other: [Int], bottom: Int) 
   miss < other_miss or (miss == other_miss and favors_larger_counts(shares, tops, other))
 }
 
-pub spec fn is_best_way(
-  shares: [Ratio],
-  tolerances: [Tolerance],
-  tops: [Int],
-  bottom: Int,
-) -> Bool {
-  is_way(shares, tolerances, tops, bottom) and every other: List<Int> {
-    if is_way(shares, tolerances, other, bottom) { is_as_good(shares, tops, other, bottom) }
+pub spec fn is_best_way(shares: [Ratio], limits: [Tolerance], tops: [Int], bottom: Int) -> Bool {
+  is_way(shares, limits, tops, bottom) and every other: List<Int> {
+    if is_way(shares, limits, other, bottom) { is_as_good(shares, tops, other, bottom) }
   }
 }
 
 pub spec fn has_allowed_way(
   shares: [Ratio],
-  tolerances: [Tolerance],
+  tolerance: Tolerance,
   denominators: Denominators,
 ) -> Bool {
   any bottom: Denominator {
-    allows(denominators, bottom) and can_share_out(shares, tolerances, bottom)
+    allows(denominators, bottom) and can_share_out(shares, [tolerance], bottom)
   }
 }
 
 // It's the best way to share out the smallest allowed denominator that can be.
 pub spec fn is_best_allowed_way(
   shares: [Ratio],
-  tolerances: [Tolerance],
+  tolerance: Tolerance,
   denominators: Denominators,
   tops: [Int],
   bottom: Int,
 ) -> Bool {
   allows(denominators, bottom)
-    and is_best_way(shares, tolerances, tops, bottom)
+    and is_best_way(shares, [tolerance], tops, bottom)
     and every other: Denominator {
-      if allows(denominators, other) and can_share_out(shares, tolerances, other) {
+      if allows(denominators, other) and can_share_out(shares, [tolerance], other) {
         bottom <= other
       }
     }

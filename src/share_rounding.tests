@@ -26,7 +26,7 @@ test "a small share isn't hidden, and a large one only gives way to a neighborin
   expect tenths([96, 3, 1, 0], 100) is none
 }
 
-test "each share keeps to all of the tolerances" {
+test "each share keeps to all of the limits" {
   loose: Tolerance = :absolute(Ratio(1, 1))
   expect share_out(Whole([4, 1, 1]), [loose], 1000) == [666, 167, 167]
   expect share_out(Whole([4, 1, 1]), [loose, :relative(Ratio(1, 1000))], 1000) is none

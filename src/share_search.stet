@@ -12,15 +12,10 @@ import ./share_rounding { share_out }
 pub data Way { numerators: List<Int>, denominator: Denominator }
 
 pub fn as_fractions(whole: Whole, tolerance: Tolerance, denominators: Denominators) -> Way? {
-  claim (result is not none)
-    == share_meaning.has_allowed_way(whole.shares, [tolerance], denominators)
+  claim (result is not none) == share_meaning.has_allowed_way(whole.shares, tolerance, denominators)
   claim if result is some(way) {
     share_meaning.is_best_allowed_way(
-      whole.shares,
-      [tolerance],
-      denominators,
-      way.numerators,
-      way.denominator,
+      whole.shares, tolerance, denominators, way.numerators, way.denominator,
     )
   }
 
@@ -31,31 +26,20 @@ pub fn as_fractions(whole: Whole, tolerance: Tolerance, denominators: Denominato
 }
 
 pub fn as_decimals(whole: Whole, tolerance: Tolerance) -> Way? {
-  spec limits = share_meaning.decimal_limits(whole.shares, tolerance)
-  claim (result is not none) == share_meaning.has_decimal_way(whole.shares, tolerance, limits)
+  spec kept = share_meaning.decimal_limits(whole.shares, tolerance)
+  claim (result is not none) == share_meaning.has_decimal_way(whole.shares, tolerance, kept)
   claim if result is some(way) {
     share_meaning.is_best_decimal_way(
-      whole.shares, tolerance, limits, way.numerators, way.denominator,
+      whole.shares, tolerance, kept, way.numerators, way.denominator,
     )
   }
 
-  if share_out_places(whole, tolerance, [tolerance]) is some(found) { return found }
-  if not tolerance.is_zero() { return none }
-  share_out_places(whole, tolerance, [decimals.a_tenth_of_a_percent, decimals.a_thousandth])
+  powers = powers_to_try(whole.shares, tolerance)
+  decimals.try_limits(tolerance, limits => share_out_listed(whole, limits, powers))
 }
 
-fn share_out_places(whole: Whole, tolerance: Tolerance, limits: [Tolerance]) -> Way? {
-  claim (result is not none) == share_meaning.has_decimal_way(whole.shares, tolerance, limits)
-  claim if result is some(way) {
-    share_meaning.is_best_decimal_way(
-      whole.shares, tolerance, limits, way.numerators, way.denominator,
-    )
-  }
-
-  share_out_listed(whole, limits, powers_to_try(whole.shares, tolerance))
-}
-
-// Adding up may cost two more places than comparing the shares does.
+// Adding up may cost two more places than comparing the shares does. That goes by the caller's
+// tolerance, whichever limits the shares then keep to.
 fn powers_to_try(shares: [Ratio], tolerance: Tolerance) -> List<Denominator> {
   claim every power: Denominator {
     result.has(power)
@@ -70,20 +54,20 @@ fn powers_to_try(shares: [Ratio], tolerance: Tolerance) -> List<Denominator> {
   decimals.honest_powers(shares).filter(power => power <= 100 * i128(compared))
 }
 
-fn share_out_listed(whole: Whole, tolerances: [Tolerance], listed: [Denominator]) -> Way? {
+fn share_out_listed(whole: Whole, limits: [Tolerance], listed: [Denominator]) -> Way? {
   claim if result is some(way) {
     listed.has(way.denominator)
-      and share_meaning.is_best_way(whole.shares, tolerances, way.numerators, way.denominator)
+      and share_meaning.is_best_way(whole.shares, limits, way.numerators, way.denominator)
   }
 
   claim every other in listed {
-    if share_meaning.can_share_out(whole.shares, tolerances, other) {
+    if share_meaning.can_share_out(whole.shares, limits, other) {
       result is some(way) and way.denominator <= other
     }
   }
 
   for denominator in listed.sorted() {
-    if share_out(whole, tolerances, denominator) is some(numerators) {
+    if share_out(whole, limits, denominator) is some(numerators) {
       return Way { numerators, denominator }
     }
   }
@@ -95,11 +79,11 @@ fn share_out_listed(whole: Whole, tolerances: [Tolerance], listed: [Denominator]
 // does.
 fn share_out_up_to(whole: Whole, tolerance: Tolerance, largest: Denominator) -> Way? {
   claim (result is not none)
-    == share_meaning.has_allowed_way(whole.shares, [tolerance], :up_to(largest))
+    == share_meaning.has_allowed_way(whole.shares, tolerance, :up_to(largest))
   claim if result is some(way) {
     share_meaning.is_best_allowed_way(
       whole.shares,
-      [tolerance],
+      tolerance,
       :up_to(largest),
       way.numerators,
       way.denominator,

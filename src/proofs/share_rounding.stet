@@ -34,7 +34,7 @@ spec fn first_of(whole: Whole, rank: Int) -> Int {
 
 spec fn is_right_group(
   whole: Whole,
-  tolerances: [Tolerance],
+  limits: [Tolerance],
   bottom: Denominator,
   rank: Int,
   group: Group,
@@ -43,20 +43,20 @@ spec fn is_right_group(
   share = Ratio { numerator: whole.tallies[rank].count, denominator: whole.total }
   below = floor_at(whole, bottom, rank)
   group.size == whole.tallies[rank].times
-    and group.may_go_down == share_meaning.is_option(share, tolerances, below, bottom)
-    and group.may_go_up == share_meaning.is_option(share, tolerances, below + 1, bottom)
+    and group.may_go_down == share_meaning.is_option(share, limits, below, bottom)
+    and group.may_go_up == share_meaning.is_option(share, limits, below + 1, bottom)
     and group.overshoot == -meaning.excess(share, below + 1, bottom)
     and group.is_level == (rank > 0 and below == floor_at(whole, bottom, rank - 1))
 }
 
 spec fn are_right_groups(
   whole: Whole,
-  tolerances: [Tolerance],
+  limits: [Tolerance],
   bottom: Denominator,
   groups: [Group],
 ) -> Bool {
   groups.size == whole.tallies.size
-    and every rank, group in groups { is_right_group(whole, tolerances, bottom, rank, group) }
+    and every rank, group in groups { is_right_group(whole, limits, bottom, rank, group) }
 }
 
 spec fn top_at(whole: Whole, bottom: Denominator, ups: [Bool], rank: Int) -> Int {
@@ -110,17 +110,17 @@ proof fn floors_fit(whole: Whole, bottom: Denominator, size: Int) {
 
 proof fn options_are_down_and_up(
   whole: Whole,
-  tolerances: [Tolerance],
+  limits: [Tolerance],
   bottom: Denominator,
   at: Int,
   group: Group,
   top: Int,
 ) {
   require 0 <= at < whole.ranks.size
-    and is_right_group(whole, tolerances, bottom, whole.ranks[at], group)
+    and is_right_group(whole, limits, bottom, whole.ranks[at], group)
 
   spec below = floor_at(whole, bottom, whole.ranks[at])
-  claim share_meaning.is_option(whole.shares[at], tolerances, top, bottom)
+  claim share_meaning.is_option(whole.shares[at], limits, top, bottom)
     == ((top == below and group.may_go_down) or (top == below + 1 and group.may_go_up))
 }
 
@@ -131,14 +131,14 @@ proof fn floors_rise(whole: Whole, bottom: Denominator, rank: Int) {
 
 proof fn tops_rise(
   whole: Whole,
-  tolerances: [Tolerance],
+  limits: [Tolerance],
   bottom: Denominator,
   groups: [Group],
   ups: [Bool],
   low: Int,
   high: Int,
 ) {
-  require are_right_groups(whole, tolerances, bottom, groups)
+  require are_right_groups(whole, limits, bottom, groups)
   require ups.size == groups.size
     and knapsack.is_allowed(groups, ups)
     and 0 <= low <= high < groups.size
@@ -147,7 +147,7 @@ proof fn tops_rise(
 
   if low < high {
     floors_rise(whole, bottom, high)
-    tops_rise(whole, tolerances, bottom, groups, ups, low, high - 1)
+    tops_rise(whole, limits, bottom, groups, ups, low, high - 1)
   }
 }
 
@@ -198,13 +198,13 @@ proof fn last_group_adds(ranks: [Size], groups: [Group], ups: [Bool]) {
 // The misses on the two sides cancel once the numerators add up, which leaves twice the overshoot.
 proof fn counts_add_up(
   whole: Whole,
-  tolerances: [Tolerance],
+  limits: [Tolerance],
   bottom: Denominator,
   groups: [Group],
   ups: [Bool],
   size: Int,
 ) {
-  require are_right_groups(whole, tolerances, bottom, groups) and ups.size == groups.size
+  require are_right_groups(whole, limits, bottom, groups) and ups.size == groups.size
   require 0 <= size <= whole.ranks.size
   decreases size
 
@@ -218,7 +218,7 @@ proof fn counts_add_up(
 
   if size > 0 {
     last = size - 1
-    counts_add_up(whole, tolerances, bottom, groups, ups, last)
+    counts_add_up(whole, limits, bottom, groups, ups, last)
     prove meaning.size_of(meaning.excess(whole.shares[last], tops[last], bottom))
       == 2 * overshoot_at(groups, ups, whole.ranks[last])
         + whole.shares[last].numerator * bottom
@@ -232,24 +232,23 @@ spec fn is_choice(whole: Whole, bottom: Denominator, groups: [Group], ups: [Bool
 
 proof fn choice_is_a_way(
   whole: Whole,
-  tolerances: [Tolerance],
+  limits: [Tolerance],
   bottom: Denominator,
   groups: [Group],
   ups: [Bool],
 ) {
-  require are_right_groups(whole, tolerances, bottom, groups)
-    and is_choice(whole, bottom, groups, ups)
+  require are_right_groups(whole, limits, bottom, groups) and is_choice(whole, bottom, groups, ups)
 
   spec tops = tops_for(whole, bottom, ups)
-  claim share_meaning.is_way(whole.shares, tolerances, tops, bottom)
+  claim share_meaning.is_way(whole.shares, limits, tops, bottom)
   claim share_meaning.total_miss(whole.shares, tops, bottom) == 2 * knapsack.overshoot(groups, ups)
 
   groups_add_up(whole.ranks, groups, ups)
-  counts_add_up(whole, tolerances, bottom, groups, ups, whole.ranks.size)
+  counts_add_up(whole, limits, bottom, groups, ups, whole.ranks.size)
   prove every at, share in whole.shares {
-    share_meaning.is_option(share, tolerances, tops[at], bottom)
+    share_meaning.is_option(share, limits, tops[at], bottom)
   } by {
-    options_are_down_and_up(whole, tolerances, bottom, at, groups[whole.ranks[at]], tops[at])
+    options_are_down_and_up(whole, limits, bottom, at, groups[whole.ranks[at]], tops[at])
   }
 
   prove every a in 0..tops.size {
@@ -257,7 +256,7 @@ proof fn choice_is_a_way(
       if whole.shares[a].numerator <= whole.shares[b].numerator { tops[a] <= tops[b] }
     }
   } by {
-    tops_rise(whole, tolerances, bottom, groups, ups, whole.ranks[a], whole.ranks[b])
+    tops_rise(whole, limits, bottom, groups, ups, whole.ranks[a], whole.ranks[b])
   }
 }
 
@@ -277,13 +276,13 @@ spec fn ups_for(whole: Whole, bottom: Denominator, tops: [Int]) -> [Bool] {
 
 proof fn way_is_a_choice(
   whole: Whole,
-  tolerances: [Tolerance],
+  limits: [Tolerance],
   bottom: Denominator,
   groups: [Group],
   tops: [Int],
 ) {
-  require are_right_groups(whole, tolerances, bottom, groups)
-    and share_meaning.is_way(whole.shares, tolerances, tops, bottom)
+  require are_right_groups(whole, limits, bottom, groups)
+    and share_meaning.is_way(whole.shares, limits, tops, bottom)
 
   spec ups = ups_for(whole, bottom, tops)
   claim is_choice(whole, bottom, groups, ups) and tops == tops_for(whole, bottom, ups)
@@ -293,7 +292,7 @@ proof fn way_is_a_choice(
       and if ups[rank] { groups[rank].may_go_up } else { groups[rank].may_go_down }
   } by {
     at = first_of(whole, rank)
-    options_are_down_and_up(whole, tolerances, bottom, at, groups[rank], tops[at])
+    options_are_down_and_up(whole, limits, bottom, at, groups[rank], tops[at])
   }
 
   prove tops == tops_for(whole, bottom, ups)
@@ -302,7 +301,7 @@ proof fn way_is_a_choice(
   }
 
   groups_add_up(whole.ranks, groups, ups)
-  counts_add_up(whole, tolerances, bottom, groups, ups, whole.ranks.size)
+  counts_add_up(whole, limits, bottom, groups, ups, whole.ranks.size)
 }
 
 // The last group that one choice raises and another doesn't.
@@ -344,14 +343,14 @@ proof fn ties_go_to_larger_counts(whole: Whole, bottom: Denominator, ups: [Bool]
 
 proof fn no_way_beats_the_best_choice(
   whole: Whole,
-  tolerances: [Tolerance],
+  limits: [Tolerance],
   bottom: Denominator,
   groups: [Group],
   chosen: List<Bool>?,
   tops: [Int],
 ) {
-  require are_right_groups(whole, tolerances, bottom, groups)
-    and share_meaning.is_way(whole.shares, tolerances, tops, bottom)
+  require are_right_groups(whole, limits, bottom, groups)
+    and share_meaning.is_way(whole.shares, limits, tops, bottom)
   require groups.size <= 1 << 48
   require if chosen is some(ups) { is_choice(whole, bottom, groups, ups) }
   require every other: List<Bool> {
@@ -364,10 +363,10 @@ proof fn no_way_beats_the_best_choice(
     and share_meaning.is_as_good(whole.shares, tops_for(whole, bottom, ups), tops, bottom)
 
   other = ups_for(whole, bottom, tops)
-  way_is_a_choice(whole, tolerances, bottom, groups, tops)
-  choice_is_a_way(whole, tolerances, bottom, groups, other)
+  way_is_a_choice(whole, limits, bottom, groups, tops)
+  choice_is_a_way(whole, limits, bottom, groups, other)
   if chosen is some(ups) {
-    choice_is_a_way(whole, tolerances, bottom, groups, ups)
+    choice_is_a_way(whole, limits, bottom, groups, ups)
     if knapsack.wins_a_tie(ups, other) { ties_go_to_larger_counts(whole, bottom, ups, other) }
   }
 }
