@@ -73,7 +73,7 @@ pub fn approximate(
   }
 
   // A decimal is within the tolerance too, if 18 places are enough for that.
-  claim if meaning.suits(value, kind, tolerance, 1_000_000_000_000_000_000) {
+  claim if meaning.suits(value, kind, tolerance, meaning.eighteen_places()) {
     meaning.is_within(value, tolerance, result.numerator, result.denominator)
   }
 
@@ -86,7 +86,7 @@ pub fn approximate(
 
   // Asking for an exact result never gets one that's over 0.1% out, if 18 places can prevent that.
   claim if meaning.allows_no_miss(tolerance)
-      and meaning.suits(value, kind, rough, 1_000_000_000_000_000_000) {
+      and meaning.suits(value, kind, rough, meaning.eighteen_places()) {
     meaning.is_within(value, rough, result.numerator, result.denominator)
   }
 
@@ -146,7 +146,7 @@ pub fn approximate_together(
   }
 
   // Decimals are within the tolerance too, if 18 places are enough for that.
-  claim if meaning.suits_all(values, kind, tolerance, 1_000_000_000_000_000_000) {
+  claim if meaning.suits_all(values, kind, tolerance, meaning.eighteen_places()) {
     every shown in result {
       meaning.is_within(shown.value, tolerance, shown.numerator, shown.denominator)
     }
@@ -163,7 +163,7 @@ pub fn approximate_together(
 
   // Asking for exact results never gets one that's over 0.1% out, if 18 places can prevent that.
   claim if meaning.allows_no_miss(tolerance)
-      and meaning.suits_all(values, kind, rough, 1_000_000_000_000_000_000) {
+      and meaning.suits_all(values, kind, rough, meaning.eighteen_places()) {
     every shown in result {
       meaning.is_within(shown.value, rough, shown.numerator, shown.denominator)
     }

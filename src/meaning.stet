@@ -96,6 +96,9 @@ pub spec fn is_power_of_ten(bottom: Int) -> Bool {
   any places in 0..=18 { bottom == ten_to(places) }
 }
 
+// The denominator of the longest decimal.
+pub spec fn eighteen_places() -> Int { 1_000_000_000_000_000_000 }
+
 pub spec fn ten_to(places: Int) -> Int {
   if places <= 0 { 1 } else { 10 * ten_to(places - 1) }
 }
@@ -142,7 +145,7 @@ pub spec fn is_enough_places(
 
 // Either these places are enough or there are 18 of them, and no fewer would be enough.
 spec fn is_fewest_places(values: [Ratio], kind: Kind, limits: [Tolerance], bottom: Int) -> Bool {
-  (is_enough_places(values, kind, limits, bottom) or bottom == 1_000_000_000_000_000_000)
+  (is_enough_places(values, kind, limits, bottom) or bottom == eighteen_places())
     and every other: Denominator {
       if is_enough_places(values, kind, limits, other) { bottom <= other }
     }
