@@ -4,6 +4,8 @@ pub module
 
 must not panic
 
+part src/proofs/fractions
+
 import ./src/approximation
 import ./src/decimals
 import ./src/denominator_search { allows }
@@ -306,48 +308,14 @@ pub fn approximate_shares(counts: [Int], tolerance: Tolerance, denominators: Den
     approximate_together(whole.shares, tolerance, denominators)
   }
 
-  // Without this step, the proof about 0.001 takes a long search.
-  prove every part in parts {
-    if meaning.allows_no_miss(tolerance)
-        and not meaning.is_within(part.value, tolerance, part.numerator, part.denominator) {
-      meaning.is_within(part.value, meaning.a_thousandth(), part.numerator, part.denominator)
-    }
+  // These lead from what each branch claims to the promises above. Without them, a caller's release
+  // needs a long search, which may not finish.
+  proof {
+    parts_stand_for_the_shares(whole, parts)
+    counts_are_ordered_as_values(whole, parts)
+    exact_is_within_a_thousandth(parts, tolerance)
+    places_cost_two_at_most(whole.shares, tolerance, parts[0].denominator)
   }
 
-  prove parts.map(part => part.value) == whole.shares
-  prove every part in parts {
-    0 <= part.value.numerator <= part.value.denominator and part.value.denominator == whole.total
-  }
-
-  // Over one total, the smaller count is the smaller value.
-  prove every a in parts {
-    every b in parts {
-      if a.value.numerator <= b.value.numerator { a.numerator <= b.numerator }
-    }
-  } by {
-    prove meaning.excess(a.value, b.value.numerator, b.value.denominator) <= 0
-  }
-
-  prove every part in parts { 0 <= part.numerator <= part.denominator }
-  prove every compared: Denominator {
-    if parts[0].is_decimal
-        and meaning.has_right_places(whole.shares, :chance, tolerance, compared) {
-      parts[0].denominator <= 100 * compared
-    }
-  } by {
-    share_meaning.short_enough_means(whole.shares, tolerance, compared)
-    if meaning.has_right_places(whole.shares, :chance, tolerance, parts[0].denominator) {
-      share_meaning.short_enough_means(whole.shares, tolerance, parts[0].denominator)
-    }
-  }
-
-  prove every part in parts {
-    part.denominator == parts[0].denominator and part.is_decimal == parts[0].is_decimal
-  }
-
-  Shares {
-    adds_up: share_results.add_up(parts),
-    percentages_add_up: share_results.percentages_add_up(parts),
-    parts,
-  }
+  share_results.with_sums(parts)
 }

@@ -27,6 +27,26 @@ pub spec fn Shares.bottom(self) -> Int {
 
 pub spec fn Shares.are_decimals(self) -> Bool { @parts.size > 0 and @parts[0].is_decimal }
 
+pub spec fn are_parts_of(whole: Whole, parts: [Approximation]) -> Bool {
+  parts.size == whole.shares.size and every at, part in parts { part.value == whole.shares[at] }
+}
+
+// Returns the parts, which are from one call, with whether they and their percentages add up.
+pub fn with_sums(take parts: List<Approximation>) -> Shares {
+  proved require parts.size > 0 and every part in parts {
+    0 <= part.value.numerator <= part.value.denominator
+      and part.denominator == parts[0].denominator
+      and part.is_decimal == parts[0].is_decimal
+  }
+
+  claim result.parts == old parts
+  claim result.adds_up == (result.tops().sum() == result.bottom())
+  claim result.percentages_add_up == make_a_hundred(result.parts)
+
+  Shares { adds_up: add_up(parts), percentages_add_up: percentages_add_up(parts), parts }
+}
+
+// Returns a result for each count, with the numerator that the way gives it.
 pub fn show(whole: Whole, way: Way, is_decimal: Bool) -> List<Approximation> {
   proved require share_meaning.is_way(whole.shares, [], way.numerators, way.denominator)
   proved require if is_decimal { meaning.is_power_of_ten(way.denominator) }
@@ -50,7 +70,7 @@ pub spec fn tops_of(parts: [Approximation]) -> [Int] {
 }
 
 // Whether these chances, which have one denominator, are shown as adding up to 1.
-pub fn add_up(parts: [Approximation]) -> Bool {
+fn add_up(parts: [Approximation]) -> Bool {
   proved require parts.size > 0 and every part in parts { 0 <= part.numerator <= part.denominator }
   claim result == (tops_of(parts).sum() == parts[0].denominator)
 
@@ -74,7 +94,7 @@ pub spec fn make_a_hundred(parts: [Approximation]) -> Bool {
 }
 
 // Whether the percentages that are written for these chances, which are from one call, make 100.
-pub fn percentages_add_up(parts: [Approximation]) -> Bool {
+fn percentages_add_up(parts: [Approximation]) -> Bool {
   proved require parts.size > 0 and every part in parts { 0 <= part.numerator <= part.denominator }
   proved require every part in parts {
     part.denominator == parts[0].denominator and part.is_decimal == parts[0].is_decimal
