@@ -6,37 +6,26 @@
 # depends on which calls it makes. A proof that takes a long search may pass for one caller and not
 # for the next, so that fails here too. Give it more steps.
 set -eu
-
-package=$PWD
-scratch=$(mktemp -d)
-trap 'rm -rf "$scratch"' EXIT
-export STET_CACHE="$scratch/cache"
-
-stet new "$scratch/user" tool empty > /dev/null
-cd "$scratch/user"
-stet add "$package" scope/fractions
+. test/support/caller.sh
 
 one='fractions.approximate(fractions.Ratio(2, 3), :exact, :up_to(10))'
 together='fractions.approximate_together([fractions.Ratio(2, 3)], :exact, :one_of([3]))[0]'
 shares='fractions.approximate_shares([2, 1], :exact, :up_to(10)).parts[0]'
 
 check() {
-  rm -rf "$STET_CACHE" out proofs
   {
     printf 'import scope/fractions\n\nfn main() {\n'
     printf '  Console.print(%s.write(:words))\n' "$@"
     printf '}\n'
   } | tee src/main.stet
 
-  stet prove
+  prove_with_empty_cache
   if [ -n "$(ls proofs/found 2> /dev/null)" ]; then
     echo "These proofs took a long search:" $(ls proofs/found) >&2
     exit 1
   fi
 
-  stet release
-  out/main > "$scratch/printed"
-  for _ in "$@"; do echo "two thirds"; done | diff - "$scratch/printed"
+  for _ in "$@"; do echo "two thirds"; done | release_and_expect
 }
 
 check "$one"

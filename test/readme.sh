@@ -1,38 +1,18 @@
 #!/bin/sh
-# Adds the package to a new project, as README.md says to, and proves, releases and runs README.md's
-# example there, starting with an empty cache.
-#
-# A caller proves the package's guards and claims again, and can refuse code that passes here.
+# Proves, releases and runs each of README.md's programs, in a project that has added the package.
 set -eu
+. test/support/caller.sh
 
-package=$PWD
-scratch=$(mktemp -d)
-trap 'rm -rf "$scratch"' EXIT
-export STET_CACHE="$scratch/cache"
+awk -v folder="$scratch" '
+  /^```/ { file = $0 == "```stet" ? folder "/example" ++count ".stet" : ""; next }
+  file { print > file }
+' "$package/README.md"
 
-stet new "$scratch/user" tool empty > /dev/null
-cd "$scratch/user"
-stet add "$package" scope/fractions
+for example in "$scratch"/example*.stet; do
+  cp "$example" src/main.stet
+  prove_with_empty_cache
 
-# The comment after each `print` in the example says what it prints. One with none mustn't run.
-sed -n '/^```stet$/,/^```$/p' "$package/README.md" | grep -v '^```' > src/main.stet
-awk -F ' // ' '/Console\.print/ && NF > 1 { gsub(", and then ", "\n", $2); print $2 }' src/main.stet \
-  > "$scratch/promised"
-test -s "$scratch/promised"
-
-stet prove
-stet release
-out/main > "$scratch/printed"
-diff "$scratch/promised" "$scratch/printed"
-
-# A program that uses less of the package gets different proofs.
-cat > src/main.stet <<'END'
-import scope/fractions { Ratio }
-
-fn main() { Console.print(fractions.approximate(Ratio(2, 3), :exact, :up_to(10)).write(:words)) }
-END
-
-stet prove
-stet release
-out/main > "$scratch/printed"
-echo "two thirds" | diff - "$scratch/printed"
+  # The comment after each `print` says what it prints. One with none mustn't run.
+  awk -F ' // ' '/Console\.print/ && NF > 1 { gsub(", and then ", "\n", $2); print $2 }' "$example" \
+    | release_and_expect
+done

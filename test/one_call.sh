@@ -1,0 +1,14 @@
+#!/bin/sh
+# Proves, releases and runs a program that makes just one exact call. A program that uses less of the
+# package gets different proofs.
+set -eu
+. test/support/caller.sh
+
+cat > src/main.stet <<'END'
+import scope/fractions { Ratio }
+
+fn main() { Console.print(fractions.approximate(Ratio(2, 3), :exact, :up_to(10)).write(:words)) }
+END
+
+prove_with_empty_cache
+echo "two thirds" | release_and_expect
