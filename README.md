@@ -1,10 +1,38 @@
 # fractions
 
-A Stet package that writes exact ratios the way that people like to read them: `2 3/4`, `⅔`,
-`nearly two thirds`, `about one in seven` or `just over 66%`. It picks the smallest denominator that
-you allow and that's within your tolerance, and falls back to a decimal if there's none.
+This Stet package writes exact ratios the way that people like to read them, such as `2 3/4`, `⅔`,
+`about one in seven` or `just over 66%`. It picks the smallest denominator that you allow and that's
+within your tolerance, and falls back to a decimal if there's none. If the result isn't exact, it adds
+a *hedge*, which is a word such as "nearly".
 
-Add it with `stet add DIR scope/fractions`, where DIR is this folder. Then:
+This program writes 0.6643 to within 1/100, with a denominator of 10 at most:
+
+```stet
+import scope/fractions { Ratio }
+
+fn main() {
+  share = fractions.approximate(Ratio(6643, 10_000), :absolute(Ratio(1, 100)), :up_to(10))
+  Console.print(share.write(:words))  // nearly two thirds
+}
+```
+
+To run it, make a project and add the package. DIR is the full path of this folder.
+
+```sh
+stet new hello tool empty
+cd hello
+stet add DIR scope/fractions
+# Save the program above as src/main.stet, and then:
+stet run src/main.stet
+```
+
+Read [Limits](#limits) before you pass it long lists, or numbers from outside. The last two sections
+say [what's proved](#whats-proved) and [what's only tested](#whats-only-tested).
+
+## The three calls
+- `approximate` chooses a fraction for one value.
+- `approximate_together` puts several values over one denominator, so that readers can compare them.
+- `approximate_shares` does that for the shares of one whole, and makes them add up if it can.
 
 ```stet
 import scope/fractions { Ratio, Tolerance }
@@ -12,14 +40,15 @@ import scope/fractions { Ratio, Tolerance }
 fn main() {
   close: Tolerance = :absolute(Ratio(1, 100))
 
+  // One result can be written in several ways.
   share = fractions.approximate(Ratio(6643, 10_000), close, :up_to(10))
-  Console.print(share.write(:words))          // nearly two thirds
   Console.print(share.write(:words, :about))  // about two thirds
   Console.print(share.write(:percent))        // nearly 67%
 
   hundredths = fractions.approximate(Ratio(6643, 10_000), close, :one_of([100]))
   Console.print(hundredths.write(:percent))  // just over 66%
 
+  // An amount may be shown as 1, but a chance is never rounded to all or to none.
   cups = fractions.approximate(Ratio(661, 240), close, :one_of([2, 3, 4]), :amount)
   Console.print(cups.write(:characters))  // just over 2¾
 
@@ -42,10 +71,7 @@ fn main() {
 }
 ```
 
-demo/main.stet is a longer program to start from.
-
-Stet refuses to release a program that calls this package under its own `must not panic` line. Write
-`must only panic explicitly` there, or `claim never panics` in the function that makes the call.
+demo/main.stet uses the package for a news story, a recipe and a poll.
 
 ## What you pass
 | Argument | Choices |
@@ -123,35 +149,48 @@ differ. You get the first of these that there is:
 4. What `approximate_together` gives. **These may not add up,** as with three equal counts in
    hundredths, so check `adds_up`.
 
-## Speed and limits
-**All of these times are for a native build.** A hundred tied shares have taken twice as long in Wasm,
-and twenty times as long in JavaScript.
+## Limits
+- **A decimal stops at 18 places.** It's then hedged, but may be outside the tolerance. So 1 in
+  3 × 10¹⁶ within a relative 0.1% is `just over 0.000000000000000033`, which is 1% out.
+- **A search for several values or shares never gives up, however long it takes.** If the arguments
+  come from outside, limit them. The slow cases are listed below.
+- **Your program can't have its own `must not panic` line** over a call of this package, since Stet
+  then refuses to release it. Write `must only panic explicitly` there, or `claim never panics` in the
+  function that makes the call.
 
-One value takes a microsecond or two at most with `:up_to`, however large the numbers are. With a
-tolerance of 0, a million values take under a second. A million that are spread from 0 to 1 take a
-tenth of a second within 1/100, with `:up_to(10_000)` or the same denominators listed in any order.
+### How long a call takes
+All of the times here are for a native build. A hundred tied shares have taken twice as long in Wasm,
+and twenty times as long in JavaScript.
+- One value takes a microsecond or two at most with `:up_to`, however large the numbers are.
+- With a tolerance of 0, a million values take under a second. A million that are spread from 0 to 1
+  take a tenth of a second within 1/100, with `:up_to(10_000)` or the same denominators listed in any
+  order.
+- A hundred shares take under a tenth of a second with denominators up to 10,000, with or without
+  ties.
+
+### Comparisons that are slow
 - **Within 0.1% or more, only count on a quick comparison for up to about a thousand values,** which
   take under a tenth of a second. The search may go through all of the values hundreds of times, if
   they're small and close together, and sorted. Within a relative 0.1% and with no limit on the
   denominator, (100,000,000 + i)/10¹⁴, for each i from 0 to 999,999, takes 24 seconds. The worst that
   was found is about a second for each 20,000 values, and a tenth of that within a relative 1%.
-- **A search for several values never gives up, however long it takes.** With a far finer tolerance,
-  it may try every denominator up to your largest, at about 50 million tries a second: three values
-  within a trillionth can take 15 seconds. So if both come from outside, limit one of them.
-- **A decimal stops at 18 places.** It's then hedged, but may be outside the tolerance. So 1 in
-  3 × 10¹⁶ within a relative 0.1% is `just over 0.000000000000000033`, which is 1% out.
+- **With a far finer tolerance, the search may try every denominator up to your largest,** at about
+  50 million tries a second. Three values within a trillionth can take 15 seconds. So if both the
+  tolerance and the denominators come from outside, limit one of them.
 
-A hundred shares take under a tenth of a second with denominators up to 10,000, with or without
-ties. These searches for shares are slow, so limit what comes from outside:
-- **Many different counts.** The time goes with the number of counts times the number of different
-  ones: 10,000 different counts take 0.4 seconds, and 100,000 take 45 seconds and 400 MB. A million
-  counts from 1 to 100 take about a second. Each denominator that only ties rule out adds about a
-  third of that time, and `:up_to` can meet thousands of those: the counts 1 to 100, each 3,000
+### Shares that are slow
+- **Many different counts are slow.** The time goes with the number of counts times the number of
+  different ones. Within 1/100, the counts 1 to 10,000 take under a second with only 100 allowed, and
+  4 seconds with denominators up to 100,000,000. Within 1/100 and with only 100 allowed, the counts 1
+  to 100,000 take a minute or two, while a million counts from 1 to 100 take about a second. A list of
+  100,000 different counts has needed as much as 400 MB.
+- **Large ties can be slow.** Each denominator that only ties rule out adds about a third of the time
+  that sharing out takes, and `:up_to` can meet thousands of those. The counts 1 to 100, each 3,000
   times, take two minutes within a relative 5%, with denominators up to their total.
-- **A huge `:up_to`, with a huge total.** It starts where comparing the shares stops, which can be
-  slow as above, and may try every denominator from there to your largest or the total, whichever is
-  less. That happens with a few tiny shares, even at a loose tolerance, since each needs a part of
-  its own: a billion, 1 and 1 take 20 seconds.
+- **A huge `:up_to` can be slow if the total is huge too.** The search starts where comparing the
+  shares stops, which can be slow as above. It may try every denominator from there to your largest
+  or the total, whichever is less. That happens with a few tiny shares, even at a loose tolerance,
+  since each needs a part of its own: a billion, 1 and 1 take 20 seconds.
 
 ## What's proved
 The proofs hold for every input. They cover the numbers and hedges that are worked out, and not the
@@ -220,13 +259,12 @@ The proofs stop at a result's fields, and at a percentage's number and hedge.
   percentages, and works out each percentage again with big integers.
 - tests/model.tests compares the fields with a slow search on small values, in case a claim is
   worded wrongly. tests/shares_model.tests does so for shares, by trying every way to round them.
-- test/readme.sh adds the package to a new project with `stet add`, and proves, releases and runs
-  the example above. slow/callers.sh does so for each mix of the three calls. Both start with an
-  empty cache.
+- test/readme.sh adds the package to a new project with `stet add`, and runs both programs above. It
+  also proves and releases the second, with an empty cache. test/one_call.sh does that for a program
+  with one exact call, and slow/callers.sh for each mix of the three calls.
 
 The speeds above were measured by hand. tests/speed.tests only shows that searches with tiny values,
 huge denominators or long lists finish within a test's time limit. test/long_list.sh gives a million
 values two seconds, with ten thousand listed denominators.
 
-To check a change, run `stet prove --thorough`, and then `stet test --thorough --scripts`. Run
-slow/callers.sh too: a caller has to find the proofs again, so none of them may take a long search.
+AGENTS.md says how the code is laid out, and how to check a change to it.

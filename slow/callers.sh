@@ -13,13 +13,14 @@ together='fractions.approximate_together([fractions.Ratio(2, 3)], :exact, :one_o
 shares='fractions.approximate_shares([2, 1], :exact, :up_to(10)).parts[0]'
 
 check() {
+  rm -rf "$STET_CACHE" out proofs
   {
     printf 'import scope/fractions\n\nfn main() {\n'
     printf '  Console.print(%s.write(:words))\n' "$@"
     printf '}\n'
   } | tee src/main.stet
 
-  prove_with_empty_cache
+  stet prove
   if [ -n "$(ls proofs/found 2> /dev/null)" ]; then
     echo "These proofs took a long search:" $(ls proofs/found) >&2
     exit 1

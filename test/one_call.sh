@@ -10,5 +10,5 @@ import scope/fractions { Ratio }
 fn main() { Console.print(fractions.approximate(Ratio(2, 3), :exact, :up_to(10)).write(:words)) }
 END
 
-prove_with_empty_cache
+stet prove
 echo "two thirds" | release_and_expect
