@@ -14,11 +14,13 @@ proof fn counts_are_ordered_as_values(whole: share_counts.Whole, parts: [Approxi
   }
 }
 
+// The promises speak of the results' values, and the searches speak of the whole's shares.
 proof fn parts_stand_for_the_shares(whole: share_counts.Whole, parts: [Approximation]) {
   require share_results.are_parts_of(whole, parts)
   claim parts.map(part => part.value) == whole.shares
 }
 
+// The second try keeps to 0.001 by its limits. This covers shares that didn't need one.
 proof fn exact_is_within_a_thousandth(parts: [Approximation], tolerance: Tolerance) {
   claim every part in parts {
     if meaning.allows_no_miss(tolerance)
@@ -37,8 +39,10 @@ proof fn places_cost_two_at_most(shares: [Ratio], tolerance: Tolerance, bottom: 
       bottom <= 100 * compared
     }
   } by {
+    // Only one number of places is right for comparing. These steps spare each caller that search.
     share_meaning.short_enough_means(shares, tolerance, compared)
     if meaning.has_right_places(shares, :chance, tolerance, bottom) {
+      // The shares were only compared, so that number is their own.
       share_meaning.short_enough_means(shares, tolerance, bottom)
     }
   }
